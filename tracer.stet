@@ -1,0 +1,1 @@
+// Assembles spans into request traces, and keeps the traces that are worth storing.
