@@ -1,0 +1,36 @@
+// Spans for the other tests.
+
+import ./span { Span, TraceId }
+
+// Returns a span of trace 1. A parent of 0 means that it has none.
+pub fn call(id: u64, parent: u64, start: Int = 0, end: Int = 0, service: Str = "api") -> Span {
+  Span {
+    trace_id: TraceId { high: 0, low: 1 },
+    id,
+    parent_id: if parent == 0 { none } else { parent },
+    service,
+    operation: "get",
+    start,
+    end,
+  }
+}
+
+// With so few ids and services, generated spans often share them, or name each other in a cycle.
+pub type FewIds = u64 where it <= 6
+pub type Service = api | cart | stock | bank
+
+pub data Tangle {
+  id: FewIds,
+  parent: FewIds,
+  start: Int,
+  end: Int,
+  service: Service,
+  is_async: Bool,
+}
+
+pub fn tangled(tangles: [Tangle]) -> List<Span> {
+  tangles.map(it => Span {
+    ..call(it.id, it.parent, it.start, it.end, it.service.name),
+    is_async: it.is_async,
+  })
+}

@@ -1,0 +1,30 @@
+// The timing records that services report.
+
+pub data TraceId { high: u64, low: u64 }
+
+pub type SpanId = u64
+
+// Nanoseconds since 1970, by the clock of the machine that reported them.
+pub type UnixNanos = Int
+
+// One timed piece of work. Any values are accepted, since refusing a span could lose an error.
+pub data Span {
+  trace_id: TraceId,
+  id: SpanId,
+  // This is none for the span that began the request.
+  parent_id: SpanId? = none,
+  service: Text,
+  operation: Text,
+  // The machine whose clock gave the times. If it's empty, the service stands in for it.
+  host: Text = "",
+  start: UnixNanos,
+  end: UnixNanos,
+  is_error: Bool = false,
+  // True if the parent didn't wait for this work, as with a queue's consumer.
+  is_async: Bool = false,
+  // Whatever else the caller wants back with the span. The library never interprets it.
+  payload: List<u8> = [],
+}
+
+// Returns how long the span took, in nanoseconds. That's negative if its clock was set back.
+pub fn Span.duration(self) -> i128 { i128(@end) - i128(@start) }
