@@ -34,3 +34,20 @@ pub fn tangled(tangles: [Tangle]) -> List<Span> {
     is_async: it.is_async,
   })
 }
+
+// One call of a request that could really happen. Each number is reduced to a range that suits it.
+pub data Call { parent: u8, service: Service, lead: u8, lag: u8, is_async: Bool }
+
+// Returns a request's spans by a true clock. A span's id is its position plus one.
+pub fn request(calls: [Call]) -> List<Span> {
+  var spans: List<Span> = [call(1, 0, 1_000_000, 1_002_000)]
+  for made in calls {
+    parent = spans[made.parent % spans.size]
+    start = min(parent.start + made.lead, parent.end)
+    end = if made.is_async { parent.end + made.lag } else { max(parent.end - made.lag, start) }
+    span = call(u64(spans.size + 1), parent.id, start, end, made.service.name)
+    spans.push(Span { ..span, is_async: made.is_async })
+  }
+
+  spans
+}

@@ -28,3 +28,8 @@ pub data Span {
 
 // Returns how long the span took, in nanoseconds. That's negative if its clock was set back.
 pub fn Span.duration(self) -> i128 { i128(@end) - i128(@start) }
+
+// Returns the name of the clock that timed the span.
+pub fn Span.clock(self) -> Str {
+  if @host.is_empty() { @service } else { @host }
+}

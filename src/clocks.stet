@@ -1,0 +1,161 @@
+// Works out how far each clock in a trace is from the root's, by where its calls have to fit.
+//
+// All the spans of one clock move together, so their order and spacing stay as they were measured.
+
+import ./span { Span, UnixNanos }
+import ./tree { Tree }
+
+// Settling takes at most a round for each clock. The limit keeps a trace with thousands of
+// contradictory clocks from taking quadratic time.
+const max_rounds = 64
+
+// The nanoseconds to add to each clock's times. A clock that needs no correction is left out.
+pub data Shifts { by_clock: Map<Text, i128> = Map() }
+
+pub data Interval { start: UnixNanos, end: UnixNanos }
+
+// Says that clock `later` has to be shifted by at least `nanos` more than clock `earlier`.
+// Clocks are numbered from the top of the tree down, so the root's is 0.
+data Gap { earlier: Size, later: Size, nanos: i128 }
+
+pub fn Shifts.of(spans: [Span], tree: Tree) -> Shifts {
+  var names = Map<Str, Size>(), clock_of = List.filled(spans.size, Size(0))
+  for at in tree.top_down {
+    clock_of[at] = names.get_or_insert(spans[at].clock(), names.size)
+  }
+
+  gaps = find_gaps(spans, tree, clock_of)
+  estimates = estimate(gaps, names.size)
+  shifts = settle(estimates, gaps) else estimates
+
+  var by_clock = Map<Text, i128>()
+  for name, clock in names {
+    if shifts[clock] != 0 { by_clock[name] = shifts[clock] }
+  }
+
+  Shifts { by_clock }
+}
+
+// Returns the span's times by the root's clock. Times that would overflow stay as they are.
+pub fn Shifts.correct(self, span: Span) -> Interval {
+  claim result.end - result.start == span.end - span.start
+
+  shift = @by_clock.get(span.clock()) else 0
+  moved(span, shift) else Interval { start: span.start, end: span.end }
+}
+
+fn moved(span: Span, shift: i128) -> Interval? {
+  nanos = try Int.of(shift)
+  Interval { start: try span.start.checked_add(nanos), end: try span.end.checked_add(nanos) }
+}
+
+fn find_gaps(spans: [Span], tree: Tree, clock_of: [Size]) -> List<Gap> {
+  var gaps = List<Gap>()
+  for above, parent in spans {
+    for below in tree.children[above] {
+      child = spans[below]
+      (caller, callee) = (clock_of[above], clock_of[below])
+      if caller == callee or not is_evidence(parent) or not is_evidence(child) { continue }
+
+      gaps.push(Gap { earlier: caller, later: callee, nanos: i128(parent.start) - child.start })
+      if last_time_inside(parent, child) is some(time) {
+        gaps.push(Gap { earlier: callee, later: caller, nanos: i128(time) - parent.end })
+      }
+    }
+  }
+
+  gaps
+}
+
+// A time that was never set, or a clock that was set back, would drag every span of its machine.
+fn is_evidence(span: Span) -> Bool { 0 < span.start <= span.end }
+
+// Returns the last of the child's times that can't have come after the parent's end, if any.
+fn last_time_inside(parent: Span, child: Span) -> UnixNanos? {
+  if child.is_async { return none }
+
+  // A caller that timed out leaves its callee running, and that isn't skew.
+  gave_up = child.duration() > parent.duration() or (parent.is_error and not child.is_error)
+  if gave_up { child.start } else { child.end }
+}
+
+// Places each clock in turn, by its calls to and from the clocks that have been placed.
+fn estimate(gaps: [Gap], clock_count: Size) -> List<i128> {
+  var gaps_of = List.filled(clock_count, List<Gap>())
+  for gap in gaps { gaps_of[max(gap.earlier, gap.later)].push(gap) }
+
+  var shifts = List<i128>()
+  for clock, own_gaps in gaps_of {
+    var floors = List<i128>(), ceilings = List<i128>()
+    for gap in own_gaps {
+      if gap.later == clock {
+        floors.push(shifts[gap.earlier] + gap.nanos)
+      } else {
+        ceilings.push(shifts[gap.later] - gap.nanos)
+      }
+    }
+
+    shifts.push(choose_shift(floors, ceilings))
+  }
+
+  shifts
+}
+
+// Returns a shift that's at least each floor and at most each ceiling, if there is one.
+fn choose_shift(floors: [i128], ceilings: [i128]) -> i128 {
+  // Only async calls leave a clock free on one side.
+  low = floors.max() else return min(ceilings.min() else 0, 0)
+  high = ceilings.min() else return max(low, 0)
+  if low > high { return compromise(floors, ceilings) }
+
+  // The middle assumes that a call takes as long to go as to come back. But a clock that only
+  // just misses is probably only slightly off, so it moves by no more than twice the miss.
+  middle = (low + high) / 2
+  if low > 0 { min(middle, 2 * low) } else if high < 0 { max(middle, 2 * high) } else { 0 }
+}
+
+// Returns a shift for bounds that contradict each other, as they do if a clock was stepped.
+// It's a median, so one wild span can't outweigh the rest.
+fn compromise(floors: [i128], ceilings: [i128]) -> i128 {
+  bounds = (floors + ceilings).sorted()
+  (low, high) = (bounds[floors.size - 1], bounds[floors.size])
+  if cost(low, floors, ceilings) <= cost(high, floors, ceilings) { low } else { high }
+}
+
+// Returns how many bounds a shift breaks, and then how far it moves the clock.
+fn cost(shift: i128, floors: [i128], ceilings: [i128]) -> (Int, i128) {
+  broken = floors.count(floor => shift < floor) + ceilings.count(ceiling => shift > ceiling)
+  (broken, max(shift, -shift))
+}
+
+// An early estimate may leave no room for a later clock, as when two services call a third. This
+// moves clocks until every gap holds (Bellman-Ford), or returns none if the gaps contradict each
+// other. The root's clock stays still, so what raising the others can't mend, lowering them does.
+fn settle(estimates: [i128], gaps: [Gap]) -> List<i128>? {
+  var shifts = copy estimates
+  for is_raising in [true, false] {
+    for _ in 0..min(shifts.size, max_rounds) {
+      if not widen(edit shifts, gaps, is_raising) { break }
+    }
+  }
+
+  if gaps.all(gap => shortfall(shifts, gap) <= 0) { shifts } else { none }
+}
+
+// Widens each gap that's too narrow, and returns true if any clock moved.
+fn widen(edit shifts: [i128], gaps: [Gap], is_raising: Bool) -> Bool {
+  var has_moved = false
+  for gap in gaps {
+    missing = shortfall(shifts, gap)
+    clock = if is_raising { gap.later } else { gap.earlier }
+    if missing <= 0 or clock == 0 { continue }
+    shifts[clock] += if is_raising { missing } else { -missing }
+    has_moved = true
+  }
+
+  has_moved
+}
+
+fn shortfall(shifts: [i128], gap: Gap) -> i128 {
+  shifts[gap.earlier] + gap.nanos - shifts[gap.later]
+}

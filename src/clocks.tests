@@ -1,0 +1,102 @@
+import ./samples { Call, Tangle, call, request, tangled }
+
+fn corrected(spans: List<Span>) -> List<(Int, Int)> {
+  shifts = Shifts.of(spans, Tree.of(spans))
+  spans.map(span => shifts.correct(span)).map(times => (times.start, times.end))
+}
+
+// Returns where a span on another clock ends up, below a root that runs from 1000 to 1100.
+fn placed(child: Span) -> (Int, Int) { corrected([call(1, 0, 1000, 1100), child])[1] }
+
+test "a call that fits stays where it is" {
+  expect placed(call(2, 1, 1000, 1010, "cart")) == (1000, 1010)
+}
+
+test "a clock that's far behind or ahead is centered in its caller" {
+  start = each(10, 9000)
+  expect placed(call(2, 1, start, start + 60, "cart")) == (1020, 1080)
+}
+
+test "a clock that only just misses moves only a little" {
+  expect placed(call(2, 1, 998, 1008, "cart")) == (1002, 1012)
+  expect placed(call(2, 1, 1092, 1102, "cart")) == (1088, 1098)
+}
+
+test "spans on one host are never moved apart, though their services differ" {
+  root = Span { ..call(1, 0, 1000, 1100), host: "a" }
+  expect corrected([root, Span { ..call(2, 1, 10, 20, "cart"), host: "a" }])[1] == (10, 20)
+}
+
+test "a clock's spans move together, even one whose parent is missing" {
+  spans = [call(1, 0, 1000, 1100), call(2, 1, 10, 70, "cart"), call(3, 9, 15, 20, "cart")]
+  expect corrected(spans) == [(1000, 1100), (1020, 1080), (1025, 1030)]
+}
+
+test "async work may start long after its parent, but not before it" {
+  expect placed(Span { ..call(2, 1, 9000, 9010, "cart"), is_async: true }) == (9000, 9010)
+  expect placed(Span { ..call(2, 1, 900, 910, "cart"), is_async: true }) == (1000, 1010)
+}
+
+test "a callee that outlives a caller's timeout isn't taken for skew" {
+  expect placed(call(2, 1, 1010, 1500, "cart")) == (1010, 1500)
+
+  timed_out = Span { ..call(1, 0, 1000, 1100), is_error: true }
+  expect corrected([timed_out, call(2, 1, 1090, 1120, "cart")])[1] == (1090, 1120)
+}
+
+test "a time that was never set doesn't move its clock" {
+  unset = each(call(3, 1, 0, 1050, "cart"), call(3, 1, 5, 0, "cart"))
+  expect corrected([call(1, 0, 1000, 1100), call(2, 1, 1010, 1020, "cart"), unset])[1]
+    == (1010, 1020)
+}
+
+test "when calls contradict each other, most of them still fit" {
+  calls = [
+    call(2, 1, 5010, 5020, "cart"),
+    call(3, 1, 5030, 5040, "cart"),
+    call(4, 1, 10, 20, "cart"),
+  ]
+  times = corrected([call(1, 0, 1000, 1100)] + calls)
+  expect times[1..3].all(((start, end)) => 1000 <= start and end <= 1100)
+}
+
+test "two services that call a third are made to agree on its clock" {
+  // The cart's clock is 5 ahead, which only its tight call to the bank reveals.
+  spans = [
+    call(1, 0, 1000, 1100),
+    call(2, 1, 1015, 1035, "cart"),
+    call(3, 1, 1050, 1070, "stock"),
+    call(4, 2, 1010, 1030, "bank"),
+    call(5, 3, 1050, 1070, "bank"),
+  ]
+
+  times = corrected(spans)
+  expect times[0] == (1000, 1100) and times[1] == times[3] and times[2] == times[4]
+}
+
+test "a request that was timed by true clocks is left alone" (calls: List<Call>) {
+  spans = request(calls)
+  expect Shifts.of(spans, Tree.of(spans)).by_clock.is_empty()
+}
+
+test "whatever the skew, each call ends up inside its caller" (calls: List<Call>, skews: [i16; 4]) {
+  var spans = request(calls)
+  for edit span in spans {
+    skew = skews[["api", "cart", "stock", "bank"].find(span.service) else panic("a Service")]
+    span.start += skew
+    span.end += skew
+  }
+
+  times = corrected(spans)
+  expect times[0] == (spans[0].start, spans[0].end)
+  for at, span in spans {
+    parent = times[Int(span.parent_id else continue) - 1]
+    expect times[at].0 >= parent.0
+    expect span.is_async or times[at].1 <= parent.1
+  }
+}
+
+test "wild times keep their durations" (tangles: List<Tangle>) {
+  spans = tangled(tangles)
+  for at, (start, end) in corrected(spans) { expect i128(end) - start == spans[at].duration() }
+}
