@@ -1,0 +1,22 @@
+// A span in its place in a trace.
+
+import ./clocks { Shifts }
+import ./span { Span, UnixNanos }
+
+pub data Node {
+  // The span exactly as it was pushed.
+  span: Span,
+  // Its times by the root's clock.
+  start: UnixNanos,
+  end: UnixNanos,
+  // The positions of its children among the trace's nodes, earliest first.
+  children: List<Size> = [],
+}
+
+pub fn Node.of(take span: Span, shifts: Shifts, take children: List<Size> = []) -> Node {
+  claim result.span == old span
+  claim result.end - result.start == result.span.end - result.span.start
+
+  times = shifts.correct(span)
+  Node { span, start: times.start, end: times.end, children }
+}
