@@ -1,0 +1,19 @@
+// The numbers that a collector can tune.
+
+pub type Wait = Duration where it >= 0s, "a wait can't be negative"
+pub type PerMillion = Int where 0 <= it <= 1_000_000, "a share must be from 0 to 1,000,000"
+
+// Replaces `slow_after` for the requests that begin with one operation.
+pub data SlowLimit { service: Text, operation: Text, slow_after: Wait }
+
+pub data Settings {
+  // A trace is slow if any of its spans took at least this long.
+  slow_after: Wait = 1s,
+  // If two of these name the same operation, the first applies.
+  slow_limits: List<SlowLimit> = [],
+  // A shape is unusual if fewer than `unusual_below` of the last `shape_window` traces had it.
+  unusual_below: Size = 3,
+  shape_window: Size = 100_000,
+  // How many trace ids in a million are in the sample.
+  sample_per_million: PerMillion = 10_000,
+}
