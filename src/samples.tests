@@ -51,3 +51,9 @@ pub fn request(calls: [Call]) -> List<Span> {
 
   spans
 }
+
+pub fn trace_id(low: u64) -> TraceId { TraceId { high: 0, low } }
+
+pub fn in_trace(low: u64, span: Span) -> Span { Span { ..span, trace_id: trace_id(low) } }
+
+pub fn at_second(second: Int) -> Moment { Moment.from_seconds(second) }

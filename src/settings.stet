@@ -7,6 +7,15 @@ pub type PerMillion = Int where 0 <= it <= 1_000_000, "a share must be from 0 to
 pub data SlowLimit { service: Text, operation: Text, slow_after: Wait }
 
 pub data Settings {
+  // A trace that looks whole is decided once no new span has come for this long.
+  quiet_after: Wait = 5s,
+  // The same for a trace that lacks a parent, which is probably still running.
+  give_up_after: Wait = 60s,
+  // A trace that never goes quiet is decided this long after its first span came.
+  max_age: Wait = 10m,
+  // The memory for all undecided traces, and for any one of them.
+  max_bytes: Size = 256 << 20,
+  max_trace_bytes: Size = 16 << 20,
   // A trace is slow if any of its spans took at least this long.
   slow_after: Wait = 1s,
   // If two of these name the same operation, the first applies.

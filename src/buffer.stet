@@ -1,0 +1,103 @@
+// Holds the undecided traces, and gives each up when its time comes or memory runs short.
+
+import sorted { SortedSet }
+import ./pending { Ending, Pending }
+import ./settings { Settings }
+import ./span { Span, TraceId }
+
+pub type Buffer {
+  pub readonly traces: Map<TraceId, Pending> = Map(),
+  pub readonly bytes: Int = 0,
+  // Each trace's deadline and the halves of its id. Every call must pass the same settings.
+  deadlines: SortedSet<(Moment, u64, u64)> = SortedSet.new(),
+}
+  claim @bytes == @traces.values().sum(trace => trace.bytes)
+  claim every id, trace in @traces {
+    every span in trace.spans { span.trace_id == id }
+  }
+
+// A trace that has left the buffer.
+pub data Closed { id: TraceId, spans: List<Span>, ending: Ending, is_whole: Bool }
+
+pub fn Buffer.new() -> Buffer {
+  claim result.traces.is_empty()
+
+  Buffer {}
+}
+
+pub spec fn Buffer.holds(self, span: Span) -> Bool {
+  @traces.get(span.trace_id) is some(trace) and trace.spans.has(span)
+}
+
+// Returns false if the buffer already has this very span.
+pub fn Buffer.add(edit self, take span: Span, now: Moment, settings: Settings) -> Bool {
+  claim every other: Span {
+    @holds(other) == (other == old span or (old self).holds(other))
+  }
+
+  claim every id: TraceId {
+    @traces.has(id) == (id == (old span).trace_id or (old @traces).has(id))
+  }
+
+  id = span.trace_id
+  is_first = not @traces.has(id)
+  edit trace = @traces.get_or_insert(id, Pending.new(now))
+  bytes_before = if is_first { 0 } else { trace.bytes }
+  due_before = trace.deadline(settings).0
+
+  is_new = trace.add(span, now)
+  @bytes += trace.bytes - bytes_before
+  due = trace.deadline(settings).0
+  if is_first or due != due_before {
+    _ = @deadlines.remove((due_before, id.high, id.low))
+    _ = @deadlines.add((due, id.high, id.low))
+  }
+
+  is_new
+}
+
+// Returns a trace that has to be decided now, and why. Memory pressure picks the one that's due
+// soonest, since that's the least likely to be waiting for anything.
+pub fn Buffer.next_due(self, now: Moment, settings: Settings) -> (TraceId, Ending)? {
+  claim if result is some((id, _)) { @traces.has(id) } else { @bytes <= settings.max_bytes }
+
+  id = try @soonest()
+  (due, ending) = @traces[id].deadline(settings)
+  if due <= now { return (id, ending) }
+  if @bytes > settings.max_bytes { return (id, :memory_pressure) }
+  none
+}
+
+// Returns the trace whose deadline is first.
+pub fn Buffer.soonest(self) -> TraceId? {
+  claim if result is some(id) { @traces.has(id) } else { @traces.is_empty() }
+
+  if @traces.is_empty() { return none }
+  (_, high, low) = @deadlines.first() else panic("every trace has a deadline")
+  id = TraceId { high, low }
+  if not @traces.has(id) { panic("a deadline is removed with its trace") }
+  id
+}
+
+pub fn Buffer.close(edit self, id: TraceId, ending: Ending, settings: Settings) -> Closed {
+  require @traces.has(id)
+
+  claim result.id == id
+  claim every span: Span {
+    result.spans.has(span) == (span.trace_id == id and (old self).holds(span))
+  }
+
+  claim every span: Span {
+    @holds(span) == (span.trace_id != id and (old self).holds(span))
+  }
+
+  claim every other: TraceId {
+    @traces.has(other) == (other != id and (old @traces).has(other))
+  }
+
+  trace = @traces.swap_remove(id) else panic("the trace is required to be there")
+  @bytes -= trace.bytes
+  _ = @deadlines.remove((trace.deadline(settings).0, id.high, id.low))
+  is_whole = trace.is_whole()
+  Closed { id, spans: trace.into_spans(), ending, is_whole }
+}

@@ -1,0 +1,70 @@
+// One trace that's still collecting spans, and the rules for when it has to be decided.
+
+import ./settings { Settings }
+import ./span { Span, SpanId }
+
+// What a trace and a span take besides their texts, with room for half-empty tables.
+const trace_overhead = 1024
+const span_overhead = 448
+
+// The earliest Moment there is, since a time's arithmetic stops at the end of its range.
+const at_once = Moment.epoch() - Duration.from_ms(Int.max_value())
+
+// Why a trace stopped waiting for more spans.
+pub type Ending = quiet | too_old | too_large | memory_pressure | flushed
+
+pub type Pending {
+  pub readonly spans: Set<Span> = Set(),
+  pub readonly bytes: Int = trace_overhead,
+  ids: Set<SpanId> = Set(),
+  // The parents that spans have named, and that haven't arrived.
+  awaited: Set<SpanId> = Set(),
+  first_seen: Moment,
+  last_seen: Moment,
+}
+  claim @bytes == trace_overhead + @spans.keys().sum(span => bytes_for(span))
+
+pub fn bytes_for(span: Span) -> Int {
+  span_overhead + span.service.size + span.operation.size + span.host.size + span.payload.size
+}
+
+pub fn Pending.new(now: Moment) -> Pending {
+  claim result.spans.is_empty()
+
+  Pending { first_seen: now, last_seen: now }
+}
+
+// Returns false for an exact repeat, such as an exporter's retry, which changes nothing.
+pub fn Pending.add(edit self, take span: Span, now: Moment) -> Bool {
+  claim every other: Span {
+    @spans.has(other) == (other == old span or (old @spans).has(other))
+  }
+
+  (id, parent_id, bytes) = (span.id, span.parent_id, bytes_for(span))
+  if not @spans.put(span) { return false }
+
+  @bytes += bytes
+  @last_seen = max(@last_seen, now)
+  @ids.add(id)
+  @awaited.swap_remove(id)
+  if parent_id is some(parent) and not @ids.has(parent) { @awaited.add(parent) }
+  true
+}
+
+// Returns true if no span names a parent that's missing. A lost leaf can't be detected.
+pub fn Pending.is_whole(self) -> Bool { @awaited.is_empty() }
+
+// Returns when the trace has to be decided if nothing more arrives, and why.
+pub fn Pending.deadline(self, settings: Settings) -> (Moment, Ending) {
+  if @bytes > settings.max_trace_bytes { return (at_once, :too_large) }
+
+  quiet_at = @last_seen + if @is_whole() { settings.quiet_after } else { settings.give_up_after }
+  old_at = @first_seen + settings.max_age
+  if quiet_at <= old_at { (quiet_at, :quiet) } else { (old_at, :too_old) }
+}
+
+pub fn Pending.into_spans(take self) -> List<Span> {
+  claim every span: Span { result.has(span) == (old self).spans.has(span) }
+
+  (take @spans).into_list()
+}
