@@ -6,7 +6,11 @@ import ./tree { Tree }
 // Returns each segment's span id, start and end.
 fn path_of(spans: List<Span>) -> List<(u64, Int, Int)> {
   tree = Tree.of(spans)
-  nodes = List.filled_by(spans.size, at => Node.of(spans[at], Shifts {}, tree.children[at]))
+  nodes = List.filled_by(spans.size, at => Node {
+    ..Node.of(spans[at], Shifts {}),
+    children: tree.children[at],
+  })
+
   critical_path(nodes, tree.roots[0]).map(it => (spans[it.node].id, it.start, it.end))
 }
 

@@ -13,10 +13,12 @@ pub data Node {
   children: List<Size> = [],
 }
 
-pub fn Node.of(take span: Span, shifts: Shifts, take children: List<Size> = []) -> Node {
+pub fn Node.of(take span: Span, shifts: Shifts) -> Node {
   claim result.span == old span
-  claim result.end - result.start == result.span.end - result.span.start
+  claim result.keeps_duration()
 
   times = shifts.correct(span)
-  Node { span, start: times.start, end: times.end, children }
+  Node { span, start: times.start, end: times.end }
 }
+
+pub spec fn Node.keeps_duration(self) -> Bool { @end - @start == @span.end - @span.start }
