@@ -16,6 +16,8 @@ pub data Settings {
   // The memory for all undecided traces, and for any one of them.
   max_bytes: Size = 256 << 20,
   max_trace_bytes: Size = 16 << 20,
+  // The memory for decisions, which late spans follow. The oldest are forgotten first.
+  max_decision_bytes: Size = 64 << 20,
   // A trace is slow if any of its spans took at least this long.
   slow_after: Wait = 1s,
   // If two of these name the same operation, the first applies.

@@ -1,0 +1,61 @@
+// Remembers what was decided about recent traces, for their late spans to follow.
+
+import ./clocks { Shifts }
+import ./span { TraceId }
+
+// What a decision takes, and each clock of a kept trace besides its name.
+const decision_overhead = 96
+const clock_overhead = 192
+
+// A kept trace's shifts are remembered too, so that its late spans line up with what was stored.
+pub type Decision = dropped | kept(Box<Shifts>)
+
+pub type Decisions {
+  pub readonly by_trace: Map<TraceId, Decision> = Map(),
+  pub readonly bytes: Int = 0,
+  oldest_first: Deque<TraceId> = Deque(),
+}
+  claim @bytes == @by_trace.values().sum(decision => bytes_for(decision))
+
+pub fn bytes_for(decision: Decision) -> Int {
+  :kept(shifts) = decision else return decision_overhead
+  var bytes = decision_overhead + clock_overhead
+  for name, _ in shifts.by_clock { bytes += clock_overhead + name.size }
+  bytes
+}
+
+pub fn Decisions.new() -> Decisions {
+  claim result.by_trace.is_empty()
+
+  Decisions {}
+}
+
+pub spec fn Decisions.is_kept(self, id: TraceId) -> Bool { @by_trace.get(id) is some(:kept(_)) }
+
+pub fn Decisions.remember(edit self, id: TraceId, take decision: Decision) {
+  require not @by_trace.has(id)
+
+  claim @by_trace.has(id) and @is_kept(id) == (old decision is :kept(_))
+  claim every other: TraceId {
+    other == id or identical(@by_trace.get(other), (old @by_trace).get(other))
+  }
+
+  @bytes += bytes_for(decision)
+  @by_trace[id] = decision
+  @oldest_first.push_back(id)
+}
+
+// Forgets the oldest decisions until the rest fit.
+pub fn Decisions.trim(edit self, max_bytes: Size) {
+  claim @bytes <= max_bytes
+  claim if old @bytes <= max_bytes { identical(self, old self) }
+  claim every id: TraceId {
+    not @by_trace.has(id) or identical(@by_trace.get(id), (old @by_trace).get(id))
+  }
+
+  while @bytes > max_bytes {
+    oldest = @oldest_first.pop_front() else panic("every decision is in the queue")
+    decision = @by_trace.swap_remove(oldest) else panic("the queue has each decision once")
+    @bytes -= bytes_for(decision)
+  }
+}
