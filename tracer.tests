@@ -1,0 +1,98 @@
+import ./src/samples { Call, at_second, call, in_trace, request, trace_id }
+
+// With these, only a failed or slow trace is kept.
+const strict = Settings { unusual_below: 0, sample_per_million: 0 }
+
+fn failed(span: Span) -> Span { Span { ..span, is_error: true } }
+
+fn Assembler.push_at(edit self, second: Int, batch: List<Span> = []) -> Output {
+  @push(batch, at_second(second))
+}
+
+fn span_ids(trace: Trace) -> List<u64> { trace.nodes.map(node => node.span.id) }
+
+const nothing = Output { kept: [], late: [] }
+
+test "a failed trace comes out whole once it has gone quiet, and an ordinary one doesn't" {
+  var assembler = Assembler.new(strict)
+  expect assembler.push_at(0, [failed(call(2, 1, 20, 30)), in_trace(2, call(1, 0))]) == nothing
+  expect assembler.push_at(1, [call(1, 0, 10, 40)]) == nothing
+  expect assembler.push_at(5) == nothing
+
+  [trace] = assembler.push_at(6).kept else panic("expected one trace")
+  expect trace.id == trace_id(1) and span_ids(trace) == [1, 2]
+  expect trace.ending == :quiet and trace.is_whole and trace.reasons.is_failed
+  expect assembler.flush() == []
+}
+
+test "a slow request isn't dropped while its root is still running" {
+  var assembler = Assembler.new(strict)
+  expect assembler.push_at(0, [call(2, 1, 1, 2)]) == nothing
+  expect assembler.push_at(29) == nothing
+  expect assembler.push_at(30, [call(1, 0, 0, 30_000_000_000)]) == nothing
+  expect assembler.push_at(35).kept.map(trace => span_ids(trace)) == [[1, 2]]
+}
+
+test "with no memory at all, an error at the end of a batch still saves its trace" {
+  var assembler = Assembler.new(Settings { ..strict, max_bytes: 0, max_decision_bytes: 0 })
+  [trace] =
+    assembler.push_at(0, [call(2, 1), failed(call(3, 1))]).kept else panic("expected one trace")
+  expect span_ids(trace) == [2, 3] and trace.ending == :memory_pressure and not trace.is_whole
+}
+
+test "flushing gives up the failed traces that are still waiting" {
+  var assembler = Assembler.new(strict)
+  _ = assembler.push_at(0, [failed(call(2, 1)), in_trace(2, call(1, 0))])
+  expect assembler.flush().map(trace => (trace.id, trace.ending)) == [(trace_id(1), :flushed)]
+}
+
+test "a late span of a kept trace is stored, and shifted as the rest of its clock was" {
+  var assembler = Assembler.new(strict)
+  _ = assembler.push_at(0, [failed(call(1, 0, 1000, 1100)), failed(call(2, 1, 10, 70, "cart"))])
+  expect assembler.push_at(5).kept.size == 1
+
+  span = call(3, 2, 20, 30, "cart")
+  expect assembler.push_at(99, [span])
+    == Output { kept: [], late: [Node { span, start: 1030, end: 1040 }] }
+  expect assembler.flush() == []
+}
+
+test "a late span of a dropped trace is dropped, even if it's an error" {
+  var assembler = Assembler.new(strict)
+  _ = assembler.push_at(0, [call(1, 0)])
+  expect assembler.push_at(5) == nothing
+  expect assembler.push_at(6, [failed(call(2, 1))]) == nothing
+  expect assembler.flush() == []
+}
+
+test "once a decision is forgotten, a late span starts a new trace" {
+  var assembler = Assembler.new(Settings { ..strict, max_decision_bytes: 0 })
+  _ = assembler.push_at(0, [call(1, 0)])
+  expect assembler.push_at(5) == nothing
+  expect assembler.push_at(6, [failed(call(2, 1))]) == nothing
+  expect assembler.flush().map(trace => span_ids(trace)) == [[2]]
+}
+
+test "the first few traces of each shape are kept" {
+  var assembler = Assembler.new(Settings { sample_per_million: 0 })
+  for low in 1..=5 { _ = assembler.push_at(0, [in_trace(u64(low), call(1, 0))]) }
+  _ = assembler.push_at(0, [in_trace(6, call(1, 0)), in_trace(6, call(2, 1))])
+  expect assembler.push_at(5).kept.map(trace => trace.id.low) == [1, 2, 3, 6]
+}
+
+test "a trace that was forced out in pieces isn't called unusual" {
+  var assembler = Assembler.new(Settings { sample_per_million: 0, max_bytes: 0 })
+  output = assembler.push_at(0, [call(2, 1), in_trace(2, call(1, 0))])
+  expect output.kept.map(trace => trace.id.low) == [2]
+}
+
+fn assembled(spans: List<Span>) -> List<Trace> {
+  var assembler = Assembler.new(Settings { sample_per_million: 1_000_000 })
+  _ = assembler.push_at(0, spans)
+  assembler.flush()
+}
+
+test "neither the order of arrival nor a retry changes a trace" (calls: List<Call>) {
+  spans = request(calls)
+  expect assembled(spans.reversed() + spans) == assembled(spans)
+}
