@@ -23,7 +23,38 @@ pub data Output {
   late: List<Node>,
 }
 
-pub type Assembler { settings: Settings, buffer: Buffer, decisions: Decisions, shapes: History }
+// What has happened since the assembler was made.
+pub data Counts {
+  spans_pushed: Int = 0,
+  // Exact repeats of spans that were still waiting.
+  spans_repeated: Int = 0,
+  late_spans_kept: Int = 0,
+  late_spans_dropped: Int = 0,
+  // The dropped late spans that were errors. If this grows, traces are being decided too soon.
+  late_errors_dropped: Int = 0,
+  traces_kept: Int = 0,
+  traces_dropped: Int = 0,
+  // The traces, kept or not, that a limit on memory cut short.
+  traces_forced_out: Int = 0,
+}
+
+pub data Stats {
+  counts: Counts,
+  waiting_traces: Int,
+  waiting_bytes: Int,
+  decisions: Int,
+  decision_bytes: Int,
+}
+
+pub type Assembler {
+  settings: Settings,
+  buffer: Buffer,
+  decisions: Decisions,
+  shapes: History,
+  counts: Counts = Counts {},
+}
+  // A trace isn't judged again while its decision is remembered.
+  claim every id, _ in @buffer.traces { not @decisions.by_trace.has(id) }
 
 export fn default_settings() -> Settings { Settings {} }
 
@@ -39,32 +70,107 @@ export fn Assembler.new(settings: Settings) -> Assembler {
 // Takes in a batch of spans that arrived at `now`, and then decides every trace that's due. Push an
 // empty batch now and then, so that traces are decided when nothing is arriving.
 export fn Assembler.push(edit self, batch: [Span], now: Moment) -> Output {
+  spec before = old self
+
+  // No error is lost: one that came in time is still waiting, or has come out in a kept trace.
+  claim every span: Span {
+    if span.is_error and before.is_in_time(span, batch) {
+      @buffer.holds(span) or has_span(result.kept, span)
+    }
+  }
+
+  // A kept trace has all the spans that came in time for it, and nothing else.
+  claim every trace in result.kept {
+    trace.is_sound() and every span: Span {
+      trace.has(span) == (span.trace_id == trace.id and before.is_in_time(span, batch))
+    }
+  }
+
+  // Late spans follow the remembered decision, and that's what was done with their trace.
+  claim result.late.map(node => node.span)
+    == batch.filter(span => before.decisions.is_kept(span.trace_id))
+  claim every node in result.late { node.keeps_duration() }
+  claim @remembers(before.decisions, result.kept)
+
+  claim @buffer.bytes <= before.settings.max_bytes
+  claim @decisions.bytes <= before.settings.max_decision_bytes
+
   // The whole batch goes in first, so that an error at its end still saves its trace.
   late = @admit(batch, now)
   Output { kept: @decide_due(now), late }
 }
 
 // Decides every trace that's still waiting, as a collector has to before it stops.
-export fn Assembler.flush(edit self) -> List<Trace> { @decide_due(none) }
+export fn Assembler.flush(edit self) -> List<Trace> {
+  spec before = old self
+
+  claim @buffer.traces.is_empty()
+  claim @has_settled(before, result)
+  claim @remembers(before.decisions, result)
+
+  @decide_due(none)
+}
+
+export fn Assembler.stats(self) -> Stats {
+  Stats {
+    counts: @counts,
+    waiting_traces: @buffer.traces.size,
+    waiting_bytes: @buffer.bytes,
+    decisions: @decisions.by_trace.size,
+    decision_bytes: @decisions.bytes,
+  }
+}
 
 // Buffers the spans of undecided traces, and returns the late spans that should be stored.
 fn Assembler.admit(edit self, batch: [Span], now: Moment) -> List<Node> {
+  spec before = old self
+
+  claim identical(@decisions, before.decisions) and @settings == before.settings
+  claim every span: Span { @buffer.holds(span) == before.is_in_time(span, batch) }
+  claim result.map(node => node.span)
+    == batch.filter(span => before.decisions.is_kept(span.trace_id))
+  claim every node in result { node.keeps_duration() }
+
   var late = List<Node>()
   for span in batch {
     match @decisions.by_trace.get(span.trace_id) {
-      none => _ = @buffer.add(span, now, @settings)
+      none => if not @buffer.add(span, now, @settings) { @counts.spans_repeated += 1 }
       some(:kept(shifts)) => late.push(Node.of(span, shifts))
-      some(:dropped) => {}
+      some(:dropped) => {
+        @counts.late_spans_dropped += 1
+        if span.is_error { @counts.late_errors_dropped += 1 }
+      }
     }
   }
 
+  @counts.spans_pushed += batch.size
+  @counts.late_spans_kept += late.size
   late
 }
 
 // Decides the traces that are due at `now`, or all of them if that's none. Returns the kept ones.
 fn Assembler.decide_due(edit self, now: Moment?) -> List<Trace> {
+  spec before = old self
+
+  claim @has_settled(before, result)
+  claim @remembers(before.decisions, result)
+  claim if now is none { @buffer.traces.is_empty() } else { @buffer.bytes <= @settings.max_bytes }
+  claim @decisions.bytes <= @settings.max_decision_bytes and @settings == before.settings
+
   var kept = List<Trace>()
   while @next_due(now) is some((id, ending)) {
+    invariant @settings == before.settings
+    invariant @has_settled(before, kept)
+    invariant @remembers(before.decisions, kept)
+    invariant every trace in kept { not @buffer.traces.has(trace.id) }
+    invariant every other: TraceId {
+      if before.decisions.by_trace.has(other) { @decisions.by_trace.has(other) }
+    }
+
+    invariant every span: Span {
+      @buffer.holds(span) == (@buffer.traces.has(span.trace_id) and before.buffer.holds(span))
+    }
+
     if @decide(id, ending) is some(trace) { kept.push(trace) }
   }
 
@@ -82,7 +188,34 @@ fn Assembler.next_due(self, now: Moment?) -> (TraceId, Ending)? {
 
 // Takes a trace out of the buffer, and returns it if it's worth storing.
 fn Assembler.decide(edit self, id: TraceId, ending: Ending) -> Trace? {
+  require @buffer.traces.has(id)
+
+  spec before = old self
+
+  claim @settings == before.settings
+  claim every span: Span {
+    @buffer.holds(span) == (span.trace_id != id and before.buffer.holds(span))
+  }
+
+  claim every other: TraceId {
+    @buffer.traces.has(other) == (other != id and before.buffer.traces.has(other))
+  }
+
+  claim @decisions.by_trace.has(id) and @decisions.is_kept(id) == (result is not none)
+  claim every other: TraceId {
+    other == id or identical(@decisions.by_trace.get(other), before.decisions.by_trace.get(other))
+  }
+
+  claim if result is some(trace) {
+    trace.id == id and is_source_of(before.buffer, trace)
+  } else {
+    every span: Span {
+      not (span.is_error and span.trace_id == id and before.buffer.holds(span))
+    }
+  }
+
   var closed = @buffer.close(id, ending, @settings)
+  if ending is :too_large | :memory_pressure { @counts.traces_forced_out += 1 }
 
   // Sorting keeps the answer from depending on which span happened to arrive first.
   closed.spans.sort_by(span => (span.start, span.id))
@@ -96,14 +229,52 @@ fn Assembler.decide(edit self, id: TraceId, ending: Ending) -> Trace? {
   reasons = Reasons.of(closed.spans, closed.spans[tree.roots[0]], sightings, @settings)
   if not reasons.any() {
     @decisions.remember(id, :dropped)
+    @counts.traces_dropped += 1
     return none
   }
 
   shifts = Shifts.of(closed.spans, tree)
   @decisions.remember(id, :kept(Box.of(shifts)))
+  @counts.traces_kept += 1
   Trace.assemble(closed, tree, shifts, reasons)
 }
 
 // A trace that was cut off partway has an accidental shape. Calling those unusual would flood the
 // storage just when the collector is overloaded.
 fn has_known_shape(closed: Closed) -> Bool { closed.is_whole or closed.ending == :quiet }
+
+// The span is waiting, or is in the batch and its trace hasn't been decided.
+spec fn Assembler.is_in_time(self, span: Span, batch: [Span]) -> Bool {
+  @buffer.holds(span) or (batch.has(span) and not @decisions.by_trace.has(span.trace_id))
+}
+
+spec fn has_span(traces: [Trace], span: Span) -> Bool {
+  any trace in traces { trace.has(span) }
+}
+
+spec fn is_source_of(buffer: Buffer, trace: Trace) -> Bool {
+  trace.is_sound() and every span: Span {
+    trace.has(span) == (span.trace_id == trace.id and buffer.holds(span))
+  }
+}
+
+// Each error that was waiting is still waiting or was kept, and each kept trace has its own spans.
+spec fn Assembler.has_settled(self, before: Assembler, kept: [Trace]) -> Bool {
+  (every span: Span {
+    if span.is_error and before.buffer.holds(span) { @buffer.holds(span) or has_span(kept, span) }
+  }) and every trace in kept { is_source_of(before.buffer, trace) }
+}
+
+// An earlier decision is never changed, and a new one says whether its trace was kept.
+spec fn Assembler.remembers(self, earlier: Decisions, kept: [Trace]) -> Bool {
+  every id: TraceId {
+    if @decisions.by_trace.has(id) {
+      @decisions.is_kept(id)
+        == if earlier.by_trace.has(id) {
+          earlier.is_kept(id)
+        } else {
+          any trace in kept { trace.id == id }
+        }
+    }
+  }
+}

@@ -96,3 +96,33 @@ test "neither the order of arrival nor a retry changes a trace" (calls: List<Cal
   spans = request(calls)
   expect assembled(spans.reversed() + spans) == assembled(spans)
 }
+
+test "the stats say what became of each span and trace" {
+  var assembler = Assembler.new(Settings { ..strict, max_trace_bytes: 5000 })
+  huge = Span { ..in_trace(3, call(1, 0)), payload: List.filled(5000, u8(0)) }
+  _ = assembler.push_at(0, [
+    failed(call(1, 0)),
+    in_trace(2, call(1, 0)),
+    in_trace(2, call(1, 0)),
+    huge,
+  ])
+  _ = assembler.push_at(5)
+  _ = assembler.push_at(6, [call(2, 1), in_trace(2, call(2, 1)), failed(in_trace(3, call(2, 1)))])
+  _ = assembler.push_at(7, [in_trace(4, call(1, 0))])
+
+  stats = assembler.stats()
+  expect stats.waiting_traces == 1 and stats.decisions == 3
+  expect stats.counts == Counts {
+    spans_pushed: 8,
+    spans_repeated: 1,
+    late_spans_kept: 1,
+    late_spans_dropped: 2,
+    late_errors_dropped: 1,
+    traces_kept: 1,
+    traces_dropped: 2,
+    traces_forced_out: 1,
+  }
+
+  _ = assembler.flush()
+  expect assembler.stats().waiting_bytes == 0
+}

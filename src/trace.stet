@@ -55,3 +55,5 @@ pub spec fn Trace.is_sound(self) -> Bool {
     and @roots[0] < @nodes.size
     and tiles(@critical_path, @nodes[@roots[0]].start, @nodes[@roots[0]].end)
 }
+
+pub spec fn Trace.has(self, span: Span) -> Bool { @nodes.map(node => node.span).has(span) }
