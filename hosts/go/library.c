@@ -1,0 +1,2 @@
+#include "lib/tracer_rt.c"
+#include "lib/tracer_try.c"

@@ -1,0 +1,201 @@
+// Package tracer assembles spans into request traces, and keeps the ones that are worth storing.
+// The logic is in a Stet library, and this package copies values to and from it.
+package tracer
+
+// #cgo LDFLAGS: ${SRCDIR}/lib/libtracer.a
+// #include "library.h"
+import "C"
+
+import (
+	_ "embed"
+	"errors"
+	"fmt"
+	"math"
+	"runtime"
+	"sync"
+	"time"
+)
+
+// Go's cache doesn't look at an archive in LDFLAGS. Embedding it makes each new build count.
+//
+//go:embed lib/libtracer.a
+var _ string
+
+// ErrClosed is returned by an Assembler that has been closed.
+var ErrClosed = errors.New("tracer: the assembler is closed")
+
+// state is kept in C's memory. The library holds pointers to its heap, and Go's collector mustn't
+// see the results, whose empty lists needn't have valid pointers.
+type state struct {
+	heap      C.tracer_Heap
+	assembler C.tracer_Assembler
+	settings  C.tracer_Settings
+	output    C.tracer_Output
+	stats     C.tracer_Stats
+}
+
+func newState() *state { return &allocate[state](1)[0] }
+
+func (s *state) free() {
+	C.tracer_free_heap(&s.heap)
+	release(s)
+}
+
+// call makes one call of the library, and returns an error if that stopped.
+func call(export func() C.tracer_TryStatus) error {
+	// The reason for a stop belongs to the thread.
+	runtime.LockOSThread()
+	defer runtime.UnlockOSThread()
+
+	if export() != C.tracer_RETURNED {
+		return fmt.Errorf("tracer: %s", C.GoString(C.tracer_stopped()))
+	}
+	return nil
+}
+
+// DefaultSettings returns settings that suit a few dozen services.
+func DefaultSettings() Settings {
+	s := newState()
+	defer s.free()
+
+	if err := call(func() C.tracer_TryStatus {
+		return C.tracer_try_default_settings(&s.heap, &s.settings)
+	}); err != nil {
+		panic(err) // This only returns constants.
+	}
+	return settingsFromC(&s.settings)
+}
+
+// check names a setting that's out of range. The library would refuse it too, but without its name.
+func (s Settings) check() (err error) {
+	within := func(name string, value, most int64) {
+		if value < 0 {
+			err = fmt.Errorf("tracer: %s can't be negative", name)
+		} else if value > most {
+			err = fmt.Errorf("tracer: %s can't be over %d", name, most)
+		}
+	}
+
+	const maxSize = 1 << 56
+	within("QuietAfter", int64(s.QuietAfter), math.MaxInt64)
+	within("GiveUpAfter", int64(s.GiveUpAfter), math.MaxInt64)
+	within("MaxAge", int64(s.MaxAge), math.MaxInt64)
+	within("MaxBytes", s.MaxBytes, maxSize)
+	within("MaxTraceBytes", s.MaxTraceBytes, maxSize)
+	within("MaxDecisionBytes", s.MaxDecisionBytes, maxSize)
+	within("SlowAfter", int64(s.SlowAfter), math.MaxInt64)
+	within("UnusualBelow", s.UnusualBelow, maxSize)
+	within("ShapeWindow", s.ShapeWindow, maxSize)
+	within("SamplePerMillion", s.SamplePerMillion, 1_000_000)
+	for i, limit := range s.SlowLimits {
+		within(fmt.Sprintf("SlowLimits[%d].SlowAfter", i), int64(limit.SlowAfter), math.MaxInt64)
+	}
+	return err
+}
+
+// Assembler holds the undecided traces. Any number of goroutines may use it, and they take turns.
+//
+// Apart from ErrClosed, its methods fail only if the machine runs out of memory or the library has
+// a bug. What it held is then lost, and each later call returns the same error.
+type Assembler struct {
+	mutex  sync.Mutex
+	state  *state
+	err    error      // why state is nil
+	origin *time.Time // the time of the first push
+}
+
+// New returns an empty Assembler, or an error if a setting is out of range.
+func New(settings Settings) (*Assembler, error) {
+	if err := settings.check(); err != nil {
+		return nil, err
+	}
+
+	var memory arena
+	defer memory.free()
+
+	s := newState()
+	s.settings = memory.settings(settings)
+	if err := call(func() C.tracer_TryStatus {
+		return C.tracer_try_Assembler_new(&s.heap, &s.settings, &s.assembler)
+	}); err != nil {
+		s.free()
+		return nil, err
+	}
+	return &Assembler{state: s}, nil
+}
+
+// Push takes in spans that arrived at now, and then decides every trace that's due. It keeps no
+// reference to spans. Push nil every second or so, to decide traces when nothing is arriving.
+func (a *Assembler) Push(spans []Span, now time.Time) (output Output, err error) {
+	var memory arena
+	defer memory.free()
+	batch := memory.spans(spans)
+
+	err = a.use(func(s *state) C.tracer_TryStatus {
+		// Subtracting uses Go's monotonic clock, so setting the wall clock doesn't move deadlines.
+		if a.origin == nil {
+			a.origin = &now
+		}
+		moment := C.tracer_Moment(now.Sub(*a.origin).Microseconds())
+
+		status := C.tracer_try_Assembler_push(&s.heap, &s.assembler, batch, moment, &s.output)
+		if status != C.tracer_RETURNED {
+			return status
+		}
+		output = Output{Kept: tracesFromC(&s.output.kept), Late: nodesFromC(&s.output.late)}
+		return C.tracer_try_drop_Output(&s.heap, &s.output)
+	})
+	return output, err
+}
+
+// Flush decides every trace that's still waiting, and returns the kept ones.
+func (a *Assembler) Flush() (kept []Trace, err error) {
+	err = a.use(func(s *state) C.tracer_TryStatus {
+		status := C.tracer_try_Assembler_flush(&s.heap, &s.assembler, &s.output.kept)
+		if status != C.tracer_RETURNED {
+			return status
+		}
+		kept = tracesFromC(&s.output.kept)
+		return C.tracer_try_drop_TraceList(&s.heap, &s.output.kept)
+	})
+	return kept, err
+}
+
+// Stats returns the numbers that a collector should export as metrics.
+func (a *Assembler) Stats() (stats Stats, err error) {
+	err = a.use(func(s *state) C.tracer_TryStatus {
+		status := C.tracer_try_Assembler_stats(&s.heap, &s.assembler, &s.stats)
+		if status == C.tracer_RETURNED {
+			stats = statsFromC(&s.stats)
+		}
+		return status
+	})
+	return stats, err
+}
+
+// Close frees the Assembler's memory. Call Flush first, or the traces that are waiting are lost.
+func (a *Assembler) Close() {
+	a.mutex.Lock()
+	defer a.mutex.Unlock()
+
+	if a.state != nil {
+		a.end(ErrClosed)
+	}
+}
+
+func (a *Assembler) use(export func(*state) C.tracer_TryStatus) error {
+	a.mutex.Lock()
+	defer a.mutex.Unlock()
+
+	if a.state != nil {
+		if err := call(func() C.tracer_TryStatus { return export(a.state) }); err != nil {
+			a.end(err)
+		}
+	}
+	return a.err
+}
+
+func (a *Assembler) end(reason error) {
+	a.state.free()
+	a.state, a.err = nil, reason
+}
