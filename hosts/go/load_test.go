@@ -1,0 +1,134 @@
+package tracer
+
+import (
+	"fmt"
+	"math/rand/v2"
+	"sync"
+	"testing"
+	"time"
+)
+
+const spansPerRequest = 50
+
+var services = func() (names [40]string) {
+	for i := range names {
+		names[i] = fmt.Sprintf("service-%02d", i)
+	}
+	return names
+}()
+
+// request returns one request through forty services with skewed clocks, children before parents.
+// One request in a hundred fails, in the span that arrives first.
+func request(n uint64, payload []byte) []Span {
+	spans := make([]Span, spansPerRequest)
+	for i := range spans {
+		id := spansPerRequest - i
+		service := id % len(services)
+		start := noon.UnixNano() + int64(service)*int64(time.Second) + int64(id)*1000
+		spans[i] = Span{
+			TraceID: traceID(n), ID: uint64(id), ParentID: uint64(id / 2),
+			Service: services[service], Operation: "GET /items",
+			Start: start, End: start + 1_000_000 - int64(id)*2000, Payload: payload,
+		}
+	}
+	spans[0].IsError = n%100 == 0
+	return spans
+}
+
+// Each goroutine has a share of every request's spans, as if it served some of the services.
+func TestGoroutinesUnderMemoryPressureLoseNoSpanOfAFailedTrace(t *testing.T) {
+	const goroutines, requests = 5, 4000
+	assembler := open(t, func(s *Settings) { s.MaxBytes = 1 << 20 })
+
+	var mutex sync.Mutex
+	stored := map[TraceID]map[uint64]int{}
+	keep := func(output Output) {
+		mutex.Lock()
+		defer mutex.Unlock()
+		nodes := output.Late
+		for _, trace := range output.Kept {
+			nodes = append(nodes, trace.Nodes...)
+		}
+		for _, node := range nodes {
+			if stored[node.Span.TraceID] == nil {
+				stored[node.Span.TraceID] = map[uint64]int{}
+			}
+			stored[node.Span.TraceID][node.Span.ID]++
+		}
+	}
+
+	var group sync.WaitGroup
+	for share := range goroutines {
+		group.Add(1)
+		go func() {
+			defer group.Done()
+			for n := range uint64(requests) {
+				const size = spansPerRequest / goroutines
+				batch := request(n, nil)[share*size:][:size]
+				batch[0].IsError = n%100 == 0 // Whichever share comes first has an error.
+				keep(must(assembler.Push(batch, time.Now())))
+				if stats := must(assembler.Stats()); stats.WaitingBytes > 1<<20 {
+					t.Errorf("over the limit: %+v", stats)
+				}
+			}
+		}()
+	}
+	group.Wait()
+	keep(Output{Kept: must(assembler.Flush())})
+
+	expect(t, must(assembler.Stats()).TracesForcedOut > 0, true)
+	expect(t, len(stored), requests/100)
+	for _, counts := range stored {
+		expect(t, len(counts), spansPerRequest)
+		for _, count := range counts {
+			expect(t, count, 1)
+		}
+	}
+}
+
+// Each trace is larger than the default MaxTraceBytes allows, and has tens of thousands of clocks.
+func TestHugeTraces(t *testing.T) {
+	const size = 100_000
+	for name, parentOf := range map[string]func(id uint64) uint64{
+		"chain":  func(id uint64) uint64 { return id - 1 },
+		"fan":    func(id uint64) uint64 { return min(id-1, 1) },
+		"cycle":  func(id uint64) uint64 { return id%size + 1 },
+		"pieces": func(id uint64) uint64 { return id + size },
+	} {
+		t.Run(name, func(t *testing.T) {
+			random := rand.New(rand.NewPCG(1, 2))
+			spans := make([]Span, size)
+			for i := range spans {
+				id, start := uint64(i+1), 1+random.Int64N(1e15)
+				spans[i] = Span{
+					ID: id, ParentID: parentOf(id), Host: fmt.Sprint(random.IntN(size / 2)),
+					Start: start, End: start + size - int64(i), IsError: true,
+				}
+			}
+
+			kept := must(open(t, nil).Push(spans, noon)).Kept
+			expect(t, []any{len(kept), kept[0].Ending, len(kept[0].Nodes)}, []any{1, TooLarge, size})
+			for _, node := range kept[0].Nodes {
+				expect(t, node.End-node.Start, node.Span.End-node.Span.Start)
+			}
+		})
+	}
+}
+
+// Each pass pushes ten requests, at a simulated 50,000 spans a second.
+func BenchmarkPush(b *testing.B) {
+	assembler := open(b, func(s *Settings) { *s = DefaultSettings() })
+	var batch []Span
+	for range 10 {
+		batch = append(batch, request(1, make([]byte, 200))...)
+	}
+
+	for pass := range b.N {
+		for i := range batch {
+			n := uint64(pass*10 + i/spansPerRequest)
+			batch[i].TraceID, batch[i].IsError = traceID(n), n%100 == 0
+		}
+		must(assembler.Push(batch, noon.Add(time.Duration(pass)*10*time.Millisecond)))
+	}
+	b.ReportMetric(float64(b.N*len(batch))/b.Elapsed().Seconds(), "spans/s")
+}
