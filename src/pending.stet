@@ -6,7 +6,7 @@ import ./span { Span, SpanId }
 // What a trace and a span take besides their texts. These were measured, so they include half-empty
 // tables and what the allocator wastes.
 const trace_overhead = 1024
-const span_overhead = 768
+const span_overhead = 512
 
 // The earliest Moment there is, since a time's arithmetic stops at the end of its range.
 const at_once = Moment.epoch() - Duration.from_ms(Int.max_value())

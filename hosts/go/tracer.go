@@ -99,6 +99,7 @@ func (s Settings) check() (err error) {
 // a bug. What it held is then lost, and each later call returns the same error.
 type Assembler struct {
 	mutex  sync.Mutex
+	thread *thread
 	state  *state
 	err    error      // why state is nil
 	origin *time.Time // the time of the first push
@@ -121,7 +122,7 @@ func New(settings Settings) (*Assembler, error) {
 		s.free()
 		return nil, err
 	}
-	return &Assembler{state: s}, nil
+	return &Assembler{thread: startThread(), state: s}, nil
 }
 
 // Push takes in spans that arrived at now, and then decides every trace that's due. It keeps no
@@ -173,7 +174,7 @@ func (a *Assembler) Stats() (stats Stats, err error) {
 	return stats, err
 }
 
-// Close frees the Assembler's memory. Call Flush first, or the traces that are waiting are lost.
+// Close frees the Assembler's memory and thread. Call Flush first, or the traces that are waiting are lost.
 func (a *Assembler) Close() {
 	a.mutex.Lock()
 	defer a.mutex.Unlock()
@@ -188,7 +189,9 @@ func (a *Assembler) use(export func(*state) C.tracer_TryStatus) error {
 	defer a.mutex.Unlock()
 
 	if a.state != nil {
-		if err := call(func() C.tracer_TryStatus { return export(a.state) }); err != nil {
+		var err error
+		a.thread.run(func() { err = call(func() C.tracer_TryStatus { return export(a.state) }) })
+		if err != nil {
 			a.end(err)
 		}
 	}
@@ -196,6 +199,7 @@ func (a *Assembler) use(export func(*state) C.tracer_TryStatus) error {
 }
 
 func (a *Assembler) end(reason error) {
+	a.thread.stop()
 	a.state.free()
 	a.state, a.err = nil, reason
 }
