@@ -1,0 +1,80 @@
+package main
+
+import (
+	"bufio"
+	"context"
+	"io"
+	"log"
+	"os"
+	"strings"
+	"testing"
+	"time"
+
+	"tracer"
+)
+
+const failedSpan = `{"trace":"000000000000000000000000000000ff","id":1,"service":"web","operation":"GET","error":true}` + "\n"
+
+func collectAll(t *testing.T, input string) string {
+	var out strings.Builder
+	if err := collect(context.Background(), tracer.DefaultSettings(), strings.NewReader(input), &out); err != nil {
+		t.Fatal(err)
+	}
+	return out.String()
+}
+
+func TestTheSample(t *testing.T) {
+	sample, err := os.ReadFile("sample.jsonl")
+	if err != nil {
+		t.Fatal(err)
+	}
+	got := collectAll(t, string(sample))
+
+	const checkout = `trace 4bf92f3577b34da6a3ce929d0e0e4736 (flushed): failed unusual
+  at 0s: web POST /checkout took 120ms and failed, 14ms critical
+    at 4ms: stock reserve took 36ms, 36ms critical
+    at 5ms: cart load took 20ms
+    at 45ms: web call bank took 70ms and failed, 4ms critical
+      at 47ms: bank charge took 66ms and failed, shifted 3s, 66ms critical
+    at 300ms: mail send apology took 50ms
+`
+	// Of the six health checks, the first three are kept while their shape is new.
+	if !strings.Contains(got, checkout) || strings.Count(got, "GET /health") != 3 {
+		t.Errorf("got:\n%s", got)
+	}
+}
+
+func TestABadLineIsReportedAndSkipped(t *testing.T) {
+	var logged strings.Builder
+	log.SetOutput(&logged)
+	defer log.SetOutput(os.Stderr)
+
+	got := collectAll(t, "{\n\n"+`{"trace":"ff"}`+"\n"+failedSpan)
+	if strings.Count(got, "trace ") != 1 || strings.Count(logged.String(), "skipped line") != 2 {
+		t.Errorf("got:\n%slogged:\n%s", got, &logged)
+	}
+}
+
+func TestATraceIsStoredWhileTheInputIsIdleAndItsLateSpanFollows(t *testing.T) {
+	settings := tracer.DefaultSettings()
+	settings.QuietAfter = time.Millisecond
+	in, sender := io.Pipe()
+	stored, out := io.Pipe()
+	stopping, stop := context.WithTimeout(context.Background(), time.Minute)
+	defer stop()
+	defer sender.Close()
+	go func() { out.CloseWithError(collect(stopping, settings, in, out)) }()
+
+	lines := bufio.NewScanner(stored)
+	expectLine := func(want string) {
+		if !lines.Scan() || lines.Text() != want {
+			t.Fatalf("got %q (%v), want %q", lines.Text(), lines.Err(), want)
+		}
+	}
+
+	io.WriteString(sender, failedSpan)
+	expectLine("trace 000000000000000000000000000000ff (quiet): failed unusual")
+	expectLine("  at 0s: web GET took 0s and failed")
+	io.WriteString(sender, strings.Replace(failedSpan, `"id":1`, `"id":2`, 1))
+	expectLine("late span of 000000000000000000000000000000ff: web GET took 0s and failed")
+}
