@@ -8,7 +8,7 @@ import ./src/clocks { Shifts }
 import ./src/decisions { Decisions }
 import ./src/node { Node }
 import ./src/pending { Ending }
-import ./src/policy { Reasons }
+import ./src/policy { Reasons, is_sampled }
 import ./src/settings { Settings }
 import ./src/shape { History, shape_of }
 import ./src/span { Span, TraceId }
@@ -72,9 +72,9 @@ export fn Assembler.new(settings: Settings) -> Assembler {
 export fn Assembler.push(edit self, batch: [Span], now: Moment) -> Output {
   spec before = old self
 
-  // No error is lost: one that came in time is still waiting, or has come out in a kept trace.
+  // No error or sampled span is lost. If it came in time, it's still waiting or has just been kept.
   claim every span: Span {
-    if span.is_error and before.is_in_time(span, batch) {
+    if before.must_keep(span) and before.is_in_time(span, batch) {
       @buffer.holds(span) or has_span(result.kept, span)
     }
   }
@@ -92,8 +92,8 @@ export fn Assembler.push(edit self, batch: [Span], now: Moment) -> Output {
   claim every node in result.late { node.keeps_duration() }
   claim @remembers(before.decisions, result.kept)
 
-  claim @buffer.bytes <= before.settings.max_bytes
-  claim @decisions.bytes <= before.settings.max_decision_bytes
+  claim @settings == before.settings
+  claim @buffer.bytes <= @settings.max_bytes and @decisions.bytes <= @settings.max_decision_bytes
 
   // The whole batch goes in first, so that an error at its end still saves its trace.
   late = @admit(batch, now)
@@ -104,7 +104,7 @@ export fn Assembler.push(edit self, batch: [Span], now: Moment) -> Output {
 export fn Assembler.flush(edit self) -> List<Trace> {
   spec before = old self
 
-  claim @buffer.traces.is_empty()
+  claim @buffer.traces.is_empty() and @settings == before.settings
   claim @has_settled(before, result)
   claim @remembers(before.decisions, result)
 
@@ -210,7 +210,7 @@ fn Assembler.decide(edit self, id: TraceId, ending: Ending) -> Trace? {
     trace.id == id and is_source_of(before.buffer, trace)
   } else {
     every span: Span {
-      not (span.is_error and span.trace_id == id and before.buffer.holds(span))
+      not (before.must_keep(span) and span.trace_id == id and before.buffer.holds(span))
     }
   }
 
@@ -243,6 +243,10 @@ fn Assembler.decide(edit self, id: TraceId, ending: Ending) -> Trace? {
 // storage just when the collector is overloaded.
 fn has_known_shape(closed: Closed) -> Bool { closed.is_whole or closed.ending == :quiet }
 
+spec fn Assembler.must_keep(self, span: Span) -> Bool {
+  span.is_error or is_sampled(span.trace_id, @settings.sample_per_million)
+}
+
 // The span is waiting, or is in the batch and its trace hasn't been decided.
 spec fn Assembler.is_in_time(self, span: Span, batch: [Span]) -> Bool {
   @buffer.holds(span) or (batch.has(span) and not @decisions.by_trace.has(span.trace_id))
@@ -258,10 +262,12 @@ spec fn is_source_of(buffer: Buffer, trace: Trace) -> Bool {
   }
 }
 
-// Each error that was waiting is still waiting or was kept, and each kept trace has its own spans.
+// Each span that must be kept is still waiting or was kept, and each kept trace has its own spans.
 spec fn Assembler.has_settled(self, before: Assembler, kept: [Trace]) -> Bool {
   (every span: Span {
-    if span.is_error and before.buffer.holds(span) { @buffer.holds(span) or has_span(kept, span) }
+    if before.must_keep(span) and before.buffer.holds(span) {
+      @buffer.holds(span) or has_span(kept, span)
+    }
   }) and every trace in kept { is_source_of(before.buffer, trace) }
 }
 

@@ -10,6 +10,7 @@ pub data Reasons { is_failed: Bool, is_slow: Bool, is_unusual: Bool, is_sampled:
 // `sightings` is how many recent traces had this one's shape, or none if its shape isn't known.
 pub fn Reasons.of(spans: [Span], root: Span, sightings: Int?, settings: Settings) -> Reasons {
   claim result.is_failed == any span in spans { span.is_error }
+  claim result.is_sampled == is_sampled(root.trace_id, settings.sample_per_million)
 
   // Durations are the same on every clock, so skew can't make a trace look slow.
   limit = i128(slow_limit(root, settings).micros()) * 1000
