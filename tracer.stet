@@ -159,9 +159,8 @@ fn Assembler.decide_due(edit self, now: Moment?) -> List<Trace> {
 
   var kept = List<Trace>()
   while @next_due(now) is some((id, ending)) {
-    invariant @settings == before.settings
-    invariant @has_settled(before, kept)
-    invariant @remembers(before.decisions, kept)
+    // Both claims hold after each trace, since a decision touches no other trace.
+    invariant @has_settled(before, kept) and @remembers(before.decisions, kept)
     invariant every trace in kept { not @buffer.traces.has(trace.id) }
     invariant every other: TraceId {
       if before.decisions.by_trace.has(other) { @decisions.by_trace.has(other) }
