@@ -13,3 +13,18 @@
 5. Whether a trace is in the sample depends on its id alone, so every collector and every run agrees.
 6. The critical path accounts for all of the request's time, and for none of it twice.
 7. The spans that are waiting never take more memory than I allowed, once a call has returned.
+
+## Other rules
+- A whole batch is taken in before anything is decided, so a span that comes after its trace's deadline is still in time if no call has decided the trace yet.
+- No span is refused, whatever its times or parent. The Go package replaces bad UTF-8 in names, and reads a parent of 0 as none.
+- An exact repeat of a waiting span is ignored. A repeat that comes late is passed on like any late span, so storage should tolerate it.
+- Different spans with one id are all kept, and the earliest gets the children. A cycle of parents is cut at one span, which becomes a root.
+- The first root is the longest span that names no parent, or else the longest piece. The critical path, the slow limit and the reference clock are all that root's.
+- A trace that was cut short while it lacked a parent isn't judged or counted by shape. After a start, the first few traces of every shape are unusual.
+- Skew is worked out for each trace by itself. All of a host's spans move together, and no clock moves if every call already fits in its caller.
+- A clock that has to move goes toward the middle of where its calls fit, but by at most twice its miss, unless other clocks' calls need more.
+- Async work only has to start after its parent starts. A call that's longer than its caller, or that succeeded under a caller that failed, only has to start inside it.
+- A span whose start isn't positive, or that ends before it starts, is no evidence of skew. A span whose corrected times would overflow isn't moved.
+- If a trace's calls contradict each other, or need over 64 rounds to settle, each clock gets a best guess and some calls may still stick out.
+- A late span gets the shift that its host had in the kept trace, or none if that host wasn't in it.
+- Async work is never on the critical path, and nor is a call that was still running when a later critical call of the same caller began.
