@@ -11,8 +11,9 @@
 3. Correcting clocks never makes a span longer or shorter.
 4. A trace that I get has every span that arrived for it, once, however tangled their parents are.
 5. Whether a trace is in the sample depends on its id alone, so every collector and every run agrees.
-6. The critical path accounts for all of the request's time, and for none of it twice.
+6. The critical path accounts for all of the request's time, and for none of it twice. It charges a span only for time when it was running.
 7. The spans that are waiting never take more memory than I allowed, once a call has returned.
+8. The critical path never passes over a call for one that ended further from the moment that it has reached.
 
 ## Other rules
 - A whole batch is taken in before anything is decided, so a span that comes after its trace's deadline is still in time if no call has decided the trace yet.
@@ -27,4 +28,4 @@
 - A span whose start isn't positive, or that ends before it starts, is no evidence of skew. A span whose corrected times would overflow isn't moved.
 - If a trace's calls contradict each other, or need over 64 rounds to settle, each clock gets a best guess and some calls may still stick out.
 - A late span gets the shift that its host had in the kept trace, or none if that host wasn't in it.
-- Async work is never on the critical path, and nor is a call that was still running when a later critical call of the same caller began.
+- A call that has no time left once it's cut to fit its caller plays no part in the critical path.

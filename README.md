@@ -64,6 +64,18 @@ A *shape* is the tree of services and operations, whatever the order of the call
 
 Sizes are estimates, of 512 bytes a span besides its texts and payload. With MaxBytes full, the process was measured at 0.6 to 1.2 times that setting. A call can briefly add its own batch and output.
 
+## The critical path
+The path is found by walking back from the root's end, by the corrected times. Async work is never on it.
+- Calls are cut to fit their caller, and the one that ended last is on the path.
+- The path has then reached that call's start. Of the caller's awaited calls that began before that moment, it takes the one that ended nearest to it, before or after.
+- If that one ended after the moment, it's on the path up to the moment, and its own calls are cut to fit. The walk goes on from its start. The span's own times don't change.
+- The caller's own start competes like a call's end. If it wins, the remaining time is the caller's.
+- At equal distances, the earlier time wins. Of calls that end together once they're cut, the one that really ended last wins, and then the longest.
+
+So if web calls db from 10 to 1510 ms, and then cache from 1509 by a clock that's a little behind, db is charged for 10 to 1509.
+
+**Times alone can't always tell calls in a row from calls side by side.** A call that ran alongside the next one is put on the path if its end happens to be the nearest. And a call that the next one did wait for is left off if some other end, or the caller's start, is nearer.
+
 ## What's proved
 These hold for every call of `push` and `flush` that returns:
 - If an error arrives before its trace is decided, that trace is kept, whatever the limits on memory. So is a trace whose id is in the sample.

@@ -20,7 +20,7 @@ test "calls in a row are all on the path, with the caller's own time between the
     == [(1, 0, 10), (2, 10, 40), (3, 40, 50), (4, 50, 60), (3, 60, 90), (1, 90, 100)]
 }
 
-test "of calls side by side, only the last to finish is on the path" {
+test "of calls that begin side by side, only the last to finish is on the path" {
   expect path_of([call(1, 0, 0, 100), call(2, 1, 10, 60), call(3, 1, 11, 90)])
     == [(1, 0, 11), (3, 11, 90), (1, 90, 100)]
 }
@@ -38,6 +38,23 @@ test "work that nobody waited for is off the path" {
 test "a call that outlives its caller counts only until the caller gave up" {
   expect path_of([call(1, 0, 0, 100), call(2, 1, 20, 500), call(3, 2, 200, 300)])
     == [(1, 0, 20), (2, 20, 100)]
+}
+
+test "of calls that are cut at their caller's end, each that has begun is tried, the latest first" {
+  calls = [call(2, 1, 10, 200), call(3, 1, 60, 300), call(4, 1, 80, 400), call(5, 1, 90, 500)]
+  expect path_of([call(1, 0, 0, 100)] + calls)
+    == [(1, 0, 10), (2, 10, 60), (3, 60, 80), (4, 80, 90), (5, 90, 100)]
+}
+
+test "a call that took no time doesn't displace one that did" {
+  expect path_of([call(1, 0, 0, 100), call(2, 1, 10, 80), call(3, 1, 30, 30), call(4, 1, 50, 90)])
+    == [(1, 0, 10), (2, 10, 50), (4, 50, 90), (1, 90, 100)]
+}
+
+test "times at the ends of their range are measured exactly" {
+  (low, high) = (Int.min_value(), Int.max_value())
+  expect path_of([call(1, 0, low, high), call(2, 1, -9, high - 1), call(3, 1, 0, high)])
+    == [(1, low, -9), (2, -9, 0), (3, 0, high)]
 }
 
 test "a root that took no time has no path" {
