@@ -82,15 +82,18 @@ These hold for every call of `push` and `flush` that returns:
 - A kept trace has all the spans that arrived before its decision, unchanged, and no others.
 - While a decision is remembered, it says what was done with the trace and never changes. The trace's late spans are all returned if it was kept, and none are if it wasn't.
 - Clock correction changes no span's duration, even a late one's.
-- The critical path covers the root's time with no gap or overlap.
+- The critical path covers the root's time with no gap or overlap, and charges a span only for time when it was running.
 - After a push, the estimated sizes of the waiting spans and of the decisions are within their limits. After a flush, nothing is waiting.
 
 It's also proved that the sample depends only on the id and the rate, and that a higher rate includes a lower one's sample.
 
+Each step of the critical path's walk is proved to choose an awaited call that had begun, or the caller's start, and never to pass over one that ended nearer to the moment reached, or as near and earlier. That's by the cut times, and among the calls that still take some time.
+
 ## What's only tested
 - When a trace is decided, and that a repeated span comes out once. These are compared with a plain model.
 - That decisions are forgotten oldest first, and only when they have to be.
-- Linking spans into a tree, estimating skew, and choosing which calls are on the critical path.
+- Linking spans into a tree, and estimating skew.
+- Which of the calls that end together is on the critical path, and that the path is made of the calls that were chosen. Whole paths are compared with a plain model.
 - What counts as slow or unusual, the sample's size, and the stats.
 - The Go package and the collector, including several goroutines at once and traces of 100,000 spans.
 

@@ -27,7 +27,7 @@ pub fn critical_path(nodes: [Node], root: Size) -> List<Segment> {
     invariant (if visits.is_empty() { reached } else { visits[0].caller.start })
       == nodes[root].start
     invariant every open in visits {
-      is_inside(open.caller, reached, nodes) and open.is_ready(nodes)
+      is_inside(open.caller, reached, nodes) and open.is_ready(nodes, reached)
     }
 
     invariant every i in 0..visits.size {
@@ -36,7 +36,7 @@ pub fn critical_path(nodes: [Node], root: Size) -> List<Segment> {
 
     caller = top.caller
     var current = top
-    if current.next_call(reached) is some(call) {
+    if current.next_call(nodes, reached) is some(call) {
       if call.end < reached {
         path.push(Segment { node: caller.node, start: call.end, end: reached })
         reached = call.end

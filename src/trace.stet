@@ -2,7 +2,7 @@
 
 import ./buffer { Closed }
 import ./clocks { Shifts }
-import ./critical_path { Segment, critical_path, tiles }
+import ./critical_path { Segment, critical_path, is_during, tiles }
 import ./node { Node }
 import ./pending { Ending }
 import ./policy { Reasons }
@@ -48,12 +48,14 @@ pub fn Trace.assemble(
   Trace { id, reasons, ending, is_whole, nodes, roots: tree.roots, critical_path: path }
 }
 
-// No span's duration has changed, and the critical path covers exactly the first root's time.
+// No span's duration has changed, and the critical path covers exactly the first root's time, with
+// spans that were running.
 pub spec fn Trace.is_sound(self) -> Bool {
   @nodes.all(node => node.keeps_duration())
     and @roots.size > 0
     and @roots[0] < @nodes.size
     and tiles(@critical_path, @nodes[@roots[0]].start, @nodes[@roots[0]].end)
+    and every segment in @critical_path { is_during(segment, @nodes) }
 }
 
 pub spec fn Trace.has(self, span: Span) -> Bool { @nodes.map(node => node.span).has(span) }

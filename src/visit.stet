@@ -16,7 +16,7 @@ pub type Visit {
 }
 
 pub fn Visit.of(nodes: [Node], caller: Call) -> Visit {
-  claim result.caller == caller and result.is_ready(nodes)
+  claim result.caller == caller and result.is_ready(nodes, caller.end)
 
   // Of calls that end together once they're cut, the one that really ended last is preferred, and
   // then the longest.
@@ -30,13 +30,20 @@ pub fn Visit.of(nodes: [Node], caller: Call) -> Visit {
 
 // Of the calls that began before the moment, returns the one that ended nearest to it, or none if
 // the caller's own start is nearer. The earlier time wins a tie. The moment must only move back.
-pub fn Visit.next_call(edit self, moment: UnixNanos) -> Call? {
-  claim @caller == old @caller
-  claim every call: Call {
-    if @holds(call) { (old self).holds(call) }
-  }
+// Only the claims read `nodes`.
+pub fn Visit.next_call(edit self, nodes: [Node], moment: UnixNanos) -> Call? {
+  proved require @is_ready(nodes, moment) and @caller.start <= moment
 
-  claim if result is some(call) { @holds(call) and (call.end <= moment or call.start < moment) }
+  claim @caller == old @caller and @is_ready(nodes, moment)
+  claim if result is some(call) { is_awaited(call, @caller, nodes) and call.start < moment }
+
+  // Neither a call nor the caller's start is passed over for something further from the moment.
+  claim if result is some(call) { is_nearer(call.end, @caller.start, moment) }
+  claim every other: Call {
+    if is_awaited(other, @caller, nodes) and other.start < moment {
+      not is_nearer(other.end, result?.end else @caller.start, moment)
+    }
+  }
 
   @rewind(moment)
   before = @ended_before.last()
@@ -60,18 +67,32 @@ fn cut(nodes: [Node], node: Size, caller: Call) -> Call {
   Call { node, start: max(nodes[node].start, caller.start), end: min(nodes[node].end, caller.end) }
 }
 
-pub spec fn Visit.holds(self, call: Call) -> Bool {
-  @ended_before.has(call) or @ended_after.has(call)
+spec fn Visit.holds(self, call: Call) -> Bool { @ended_before.has(call) or @ended_after.has(call) }
+
+// The lists are in order, and have all the awaited calls that began before the moment.
+pub spec fn Visit.is_ready(self, nodes: [Node], moment: Int) -> Bool {
+  @ended_before.sorted((a, b) => a.end < b.end)
+    and @ended_after.sorted((a, b) => a.end > b.end)
+    and (every call in @ended_after { moment < call.end })
+    and (every call in @ended_after {
+      every other in @ended_before { other.end < call.end }
+    })
+    and (every call: Call {
+      if @holds(call) { is_awaited(call, @caller, nodes) }
+    })
+    and every call: Call {
+      if is_awaited(call, @caller, nodes) and call.start < moment { @holds(call) }
+    }
 }
 
-pub spec fn Visit.is_ready(self, nodes: [Node]) -> Bool {
-  every call: Call {
-    if @holds(call) { is_awaited(call, @caller, nodes) }
-  }
+// Of two times that are equally near to the moment, the earlier counts as nearer.
+spec fn is_nearer(time: Int, other: Int, moment: Int) -> Bool {
+  (time - moment).abs() < (other - moment).abs()
+    or ((time - moment).abs() == (other - moment).abs() and time < other)
 }
 
 // The caller waited for this call, which is cut to fit and still takes some time.
-pub spec fn is_awaited(call: Call, caller: Call, nodes: [Node]) -> Bool {
+spec fn is_awaited(call: Call, caller: Call, nodes: [Node]) -> Bool {
   caller.node < nodes.size
     and call.node < nodes.size
     and nodes[caller.node].children.has(call.node)
