@@ -115,6 +115,48 @@ func TestHugeTraces(t *testing.T) {
 	}
 }
 
+// In each trace, every span is on the critical path, and nearly all overlap the next one there.
+func TestHugeCriticalPaths(t *testing.T) {
+	// The calls begin late in the root, so that its start is never the nearest.
+	const size = 100_000
+	const begin, end = 40 * size, 70 * size
+	for name, place := range map[string]func(i int64) (parent, start, stop int64){
+		"in a row":           func(i int64) (int64, int64, int64) { return 0, 10 * i, 10*i + 11 },
+		"outliving the root": func(i int64) (int64, int64, int64) { return 0, i, end + i },
+		// At each step, all the calls that are already on the path ended nearer than the next one.
+		"one inside another": func(i int64) (int64, int64, int64) {
+			if i == size {
+				return 0, i, 3 * size
+			}
+			return 0, i, 2*size - i
+		},
+		// Each odd span calls the next odd one, and then an even one that overlaps it.
+		"deep": func(i int64) (int64, int64, int64) {
+			stop := 10 * (2*size - i)
+			if i%2 == 1 {
+				return max(i-2, 0), i, stop - 10
+			}
+			return max(i-3, 0), stop - 1, stop + 5
+		},
+	} {
+		t.Run(name, func(t *testing.T) {
+			spans := []Span{{ID: 1, Start: 1, End: end, IsError: true}}
+			for i := int64(1); i <= size; i++ {
+				parent, start, stop := place(i)
+				spans = append(spans, Span{
+					ID: uint64(i + 1), ParentID: uint64(parent + 1), Start: begin + start, End: begin + stop,
+				})
+			}
+
+			onPath := map[uint64]bool{}
+			for _, segment := range must(open(t, nil).Push(spans, noon)).Kept[0].CriticalPath {
+				onPath[segment.Node.Span.ID] = true
+			}
+			expect(t, len(onPath), len(spans))
+		})
+	}
+}
+
 // Each pass pushes ten requests, at a simulated 50,000 spans a second.
 func BenchmarkPush(b *testing.B) {
 	assembler := open(b, func(s *Settings) { *s = DefaultSettings() })
