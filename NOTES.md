@@ -1,9 +1,7 @@
 # Notes
 
 ## Open questions about the spec
-- **Should an error that arrives after its trace was dropped be stored?** The spec says that late spans follow the remembered decision, so it's dropped too, and counted. To make that rare, a trace that still lacks a parent waits much longer than one that looks whole.
-- **How long is a decision remembered?** Memory is finite, so until the decisions outgrow a budget that the caller sets. A span that comes after that starts a new trace, which is judged by itself.
-- **What are "slow" and "unusually shaped"?** The spec doesn't say. README.md gives the meanings that were chosen, and their numbers are settings.
+- **Does a call that took no time compete for the critical path?** It could never be charged anything, and could push off a call that did take time. So a call with no time left once it's cut to fit its caller is ignored, even if it ended nearest.
 
 ## Rules that must always hold
 1. If a request failed, and the error arrived before its trace was decided, I get that trace, however short memory was.
@@ -16,6 +14,8 @@
 8. The critical path never passes over a call for one that ended further from the moment that it has reached.
 
 ## Other rules
+- An error that arrives after its trace was dropped is dropped too, like any late span, and counted.
+- A span that comes after its trace's decision has been forgotten starts a new trace, which is judged by itself.
 - A whole batch is taken in before anything is decided, so a span that comes after its trace's deadline is still in time if no call has decided the trace yet.
 - No span is refused, whatever its times or parent. The Go package replaces bad UTF-8 in names, and reads a parent of 0 as none.
 - An exact repeat of a waiting span is ignored. A repeat that comes late is passed on like any late span, so storage should tolerate it.
@@ -28,4 +28,3 @@
 - A span whose start isn't positive, or that ends before it starts, is no evidence of skew. A span whose corrected times would overflow isn't moved.
 - If a trace's calls contradict each other, or need over 64 rounds to settle, each clock gets a best guess and some calls may still stick out.
 - A late span gets the shift that its host had in the kept trace, or none if that host wasn't in it.
-- A call that has no time left once it's cut to fit its caller plays no part in the critical path.
