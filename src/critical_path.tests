@@ -88,7 +88,7 @@ test "calls in a row are each charged for their time, though they seem to overla
   }
 }
 
-// README.md's rule, word for word. It looks at all of a caller's calls again at each step.
+// A plain model of the rule in README.md. It looks at all of a caller's calls again at each step.
 fn plain_path(spans: [Span], caller: u64, start: Int, end: Int) -> List<(u64, Int, Int)> {
   calls = spans.filter(span => {
     span.parent_id == caller and not span.is_async and max(span.start, start) < min(span.end, end)
