@@ -54,7 +54,7 @@ hosts/go/types.go describes what goes in and comes out. Goroutines may share an 
 | MaxAge | 10 min | A trace that never goes quiet is decided this long after its first span came. |
 | MaxBytes | 256 MiB | The memory for waiting spans. Above it, the traces that are due soonest are decided at once. |
 | MaxTraceBytes | 16 MiB | A trace that outgrows this is decided at once, so that it doesn't force out the others. |
-| MaxDecisionBytes | 64 MiB | The memory for decisions, which holds some 700,000. The oldest are forgotten first. |
+| MaxDecisionBytes | 64 MiB | The memory for decisions, which holds some 550,000. The oldest are forgotten first. |
 | SlowAfter | 1 s | A trace is slow if any of its spans took at least this long. |
 | SlowLimits | none | Other values of SlowAfter, by the root's service and operation. |
 | UnusualBelow, ShapeWindow | 3, 100,000 | A shape is unusual if fewer than 3 of the last 100,000 traces had it. |
@@ -62,7 +62,7 @@ hosts/go/types.go describes what goes in and comes out. Goroutines may share an 
 
 A *shape* is the tree of services and operations, whatever the order of the calls. Repeats of a call count as 1, 2 to 9, 10 to 99, 100 to 999 or more. So keep ids out of operations' names, or every trace will be unusual.
 
-Sizes are estimates, of 512 bytes a span besides its texts and payload. With MaxBytes full, the process was measured at 0.6 to 1.2 times that setting. A call can briefly add its own batch and output.
+Sizes are estimates of the worst case: 600 bytes a span, and its texts and payload as the allocator may round them up. A call can briefly add its own batch and output.
 
 ## The critical path
 The path is found by walking back from the root's end, by the corrected times. Async work is never on it.

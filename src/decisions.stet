@@ -3,8 +3,8 @@
 import ./clocks { Shifts }
 import ./span { TraceId }
 
-// What a decision takes, and each clock of a kept trace besides its name.
-const decision_overhead = 96
+// The most that a decision takes, and each clock of a kept trace besides its name.
+const decision_overhead = 120
 const clock_overhead = 192
 
 // A kept trace's shifts are remembered too, so that its late spans line up with what was stored.

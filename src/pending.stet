@@ -3,10 +3,10 @@
 import ./settings { Settings }
 import ./span { Span, SpanId }
 
-// What a trace and a span take besides their texts. These were measured, so they include half-empty
-// tables and what the allocator wastes.
+// The most that a trace and a span take besides their texts, which is when their tables are at
+// their emptiest. hosts/go/memory_test.go holds these against real memory.
 const trace_overhead = 1024
-const span_overhead = 512
+const span_overhead = 600
 
 // The earliest Moment there is, since a time's arithmetic stops at the end of its range.
 const at_once = Moment.epoch() - Duration.from_ms(Int.max_value())
@@ -26,8 +26,12 @@ pub type Pending {
   claim @bytes == trace_overhead + @spans.keys().sum(span => bytes_for(span))
 
 pub fn bytes_for(span: Span) -> Int {
-  span_overhead + span.service.size + span.operation.size + span.host.size + span.payload.size
+  names = padded(span.service.size) + padded(span.operation.size) + padded(span.host.size)
+  span_overhead + names + padded(span.payload.size)
 }
+
+// The allocator rounds a small block up by as much as half, and a very large one to whole pages.
+fn padded(size: Size) -> Int { size + min(size / 2, 256) + size / 32 }
 
 pub fn Pending.new(now: Moment) -> Pending {
   claim result.spans.is_empty()
