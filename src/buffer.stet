@@ -10,6 +10,8 @@ pub type Buffer {
   pub readonly bytes: Int = 0,
   // Each trace's deadline and the halves of its id. Every call must pass the same settings.
   deadlines: SortedSet<(Moment, u64, u64)> = SortedSet.new(),
+  // The most traces that the table has held since it was last shrunk.
+  peak: Size = 0,
 }
   claim @bytes == @traces.values().sum(trace => trace.bytes)
   claim every id, trace in @traces {
@@ -95,8 +97,16 @@ pub fn Buffer.close(edit self, id: TraceId, ending: Ending, settings: Settings) 
     @traces.has(other) == (other != id and (old @traces).has(other))
   }
 
+  @peak = max(@peak, @traces.size)
   trace = @traces.swap_remove(id) else panic("the trace is required to be there")
   @bytes -= trace.bytes
+
+  // A trace's estimate only pays for so much empty table.
+  if @traces.size < @peak - @peak / 4 {
+    @traces.shrink_to_fit()
+    @peak = @traces.size
+  }
+
   _ = @deadlines.remove((trace.deadline(settings).0, id.high, id.low))
   is_whole = trace.is_whole()
   Closed { id, spans: trace.into_spans(), ending, is_whole }

@@ -53,9 +53,16 @@ pub fn Decisions.trim(edit self, max_bytes: Size) {
     not @by_trace.has(id) or identical(@by_trace.get(id), (old @by_trace).get(id))
   }
 
+  size_before = @by_trace.size
   while @bytes > max_bytes {
     oldest = @oldest_first.pop_front() else panic("every decision is in the queue")
     decision = @by_trace.swap_remove(oldest) else panic("the queue has each decision once")
     @bytes -= bytes_for(decision)
+  }
+
+  // After a burst, the tables would otherwise stay far larger than the limit.
+  if @by_trace.size < size_before / 2 {
+    @by_trace.shrink_to_fit()
+    @oldest_first.shrink_to_fit()
   }
 }

@@ -5,7 +5,7 @@ import ./span { Span, SpanId }
 
 // The most that a trace and a span take besides their texts, which is when their tables are at
 // their emptiest. hosts/go/memory_test.go holds these against real memory.
-const trace_overhead = 1024
+const trace_overhead = 1280
 const span_overhead = 600
 
 // The earliest Moment there is, since a time's arithmetic stops at the end of its range.

@@ -1,8 +1,15 @@
 #!/bin/sh
-# Builds the library for Go, and runs the Go tests. It needs go and a C compiler.
+# Builds the library for Go, and runs the Go tests and live_memory.c. It needs go and a C compiler.
 set -e
 
-stet build --lib c tracer.stet -o hosts/go/lib
+built=hosts/go/lib
+stet build --lib c tracer.stet -o $built
+
+mkdir -p tmp
+cc -I $built test/live_memory.c $built/tracer_rt.c $built/tracer_try.c $built/libtracer.a \
+  -o tmp/live_memory
+tmp/live_memory
+
 cd hosts/go
 go vet ./...
 go test -count=1 ./...

@@ -1,0 +1,74 @@
+// Holds real memory to the limits while the traffic changes. hosts.sh builds and runs this.
+//
+// The Go package gives the library a heap, which keeps freed blocks for reuse, and those would hide
+// what's still in use. Here there's no heap, so each block goes straight back to malloc.
+
+#include <stdio.h>
+#include <stdlib.h>
+
+#include "tracer.h"
+
+#if __GLIBC__ * 100 + __GLIBC_MINOR__ < 233
+int main(void) { puts("skipped: this C library can't tell how much memory is in use"); }
+#else
+#include <malloc.h>
+
+enum { limit = 4 << 20, max_batch = 200000, max_payload = 10000 };
+
+static tracer_Assembler assembler;
+static size_t baseline;
+
+static size_t in_use(void) {
+  struct mallinfo2 info = mallinfo2();
+  return info.uordblks + info.hblkhd;
+}
+
+// Starts a new assembler, which drops every trace. The old one becomes part of the baseline.
+static void start(int64_t max_bytes, int64_t max_decision_bytes) {
+  tracer_Settings settings = {
+      .give_up_after = 1,
+      .max_age = 1,
+      .slow_after = 1,
+      .max_bytes = max_bytes,
+      .max_trace_bytes = max_bytes,
+      .max_decision_bytes = max_decision_bytes,
+  };
+  if (tracer_try_Assembler_new(NULL, &settings, &assembler) != tracer_RETURNED) abort();
+  baseline = in_use();
+}
+
+// Pushes one batch of new traces, of one span each. The time stands still, so none goes quiet.
+static void push(const char *traffic, size_t traces, size_t payload_size) {
+  static tracer_Span spans[max_batch];
+  static uint8_t payload[max_payload];
+  static uint64_t next_id;
+  for (size_t i = 0; i < traces; i++) {
+    spans[i] = (tracer_Span){
+        .trace_id = {.low = next_id++},
+        .parent_id = {.is_some = true, .value = 1},
+        .payload = {.data = payload, .size = payload_size},
+    };
+  }
+
+  tracer_Output output;
+  tracer_SpanSlice batch = {.data = spans, .size = traces};
+  if (tracer_try_Assembler_push(NULL, &assembler, batch, 0, &output) != tracer_RETURNED) abort();
+  if (tracer_try_drop_Output(NULL, &output) != tracer_RETURNED) abort();
+
+  if (in_use() > baseline + limit) {
+    printf("FAIL: %zu bytes are in use after %s\n", in_use() - baseline, traffic);
+    exit(1);
+  }
+}
+
+int main(void) {
+  // The sizes of these bursts leave the table anywhere from full to as empty as it may be.
+  start(limit, 0);
+  for (size_t traces = 1000; traces <= 20000; traces += traces / 8) push("a burst", traces, 1);
+  for (size_t i = 0; i < 1000; i++) push("a change to large traces", 1, max_payload);
+  for (size_t size = 0; size <= 1500; size += 10) push("payloads that grow", 500, size);
+
+  start(0, limit);
+  push("a burst of decisions", max_batch, 0);
+}
+#endif
