@@ -7,7 +7,7 @@ import ./node { Node }
 import ./pending { Ending }
 import ./policy { Reasons }
 import ./span { Span, TraceId }
-import ./tree { Tree }
+import ./tree { Tree, is_tree_of, order_is_ignored }
 
 pub data Trace {
   id: TraceId,
@@ -29,6 +29,7 @@ pub fn Trace.assemble(
   reasons: Reasons,
 ) -> Trace {
   require tree.roots.size > 0, tree.roots[0] < closed.spans.size
+  proved require is_tree_of(closed.spans, tree.roots, tree.children)
 
   claim result.id == (old closed).id and result.reasons == reasons
   claim result.nodes.map(node => node.span) == (old closed).spans
@@ -39,23 +40,40 @@ pub fn Trace.assemble(
   for span in take spans { nodes.push(Node.of(span, shifts)) }
 
   for at, children in take tree.children {
+    invariant nodes.size == (old tree).children.size and nodes.size == (old closed).spans.size
+    invariant every i, node in nodes {
+      node.span == (old closed).spans[i] and node.keeps_duration()
+    }
+
+    invariant every i in 0..at { is_permutation(nodes[i].children, (old tree).children[i]) }
+
     var earliest_first = children
     earliest_first.sort_by(child => nodes[child].start)
     nodes[at].children = earliest_first
   }
 
+  prove nodes.map(node => node.span) == (old closed).spans
+  proof order_is_ignored(
+    (old closed).spans,
+    (old tree).roots,
+    (old tree).children,
+    nodes.map(node => node.children),
+  )
   path = critical_path(nodes, tree.roots[0])
   Trace { id, reasons, ending, is_whole, nodes, roots: tree.roots, critical_path: path }
 }
 
-// No span's duration has changed, and the critical path covers exactly the first root's time, with
-// spans that were running.
+// No span's duration has changed, each node is found once below the roots, and the critical path
+// covers exactly the first root's time, with spans that were running.
 pub spec fn Trace.is_sound(self) -> Bool {
   @nodes.all(node => node.keeps_duration())
+    and is_tree_of(@spans(), @roots, @nodes.map(node => node.children))
     and @roots.size > 0
     and @roots[0] < @nodes.size
     and tiles(@critical_path, @nodes[@roots[0]].start, @nodes[@roots[0]].end)
     and every segment in @critical_path { is_during(segment, @nodes) }
 }
 
-pub spec fn Trace.has(self, span: Span) -> Bool { @nodes.map(node => node.span).has(span) }
+pub spec fn Trace.spans(self) -> [Span] { @nodes.map(node => node.span) }
+
+pub spec fn Trace.has(self, span: Span) -> Bool { @spans().has(span) }

@@ -37,3 +37,19 @@ test "every span is in the tree once, below the parent that it names" (tangles: 
     }
   }
 }
+
+// A tree with every span as a root would satisfy the claims.
+test "a span whose parent came is a root only if that parent is below it" (tangles: List<Tangle>) {
+  spans = tangled(tangles)
+  tree = Tree.of(spans)
+
+  var root_of = List.filled_by(spans.size, at => at)
+  for above in tree.top_down {
+    for below in tree.children[above] { root_of[below] = root_of[above] }
+  }
+
+  for root in tree.roots {
+    parent = spans.find_where(span => spans[root].parent_id == span.id) else continue
+    expect root_of[parent] == root
+  }
+}
