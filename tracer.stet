@@ -79,11 +79,18 @@ export fn Assembler.push(edit self, batch: [Span], now: Moment) -> Output {
     }
   }
 
-  // A kept trace has all the spans that came in time for it, and nothing else.
+  // A kept trace has all the spans that came in time for it, once each, and nothing else.
   claim every trace in result.kept {
-    trace.is_sound() and every span: Span {
+    trace.is_sound() and trace.spans().all_distinct(span => span) and every span: Span {
       trace.has(span) == (span.trace_id == trace.id and before.is_in_time(span, batch))
     }
+  }
+
+  claim @has_let_go_of(result.kept)
+
+  // Only spans that came in time are waiting, so a late one can't come out again in a trace.
+  claim every span: Span {
+    if @buffer.holds(span) { before.is_in_time(span, batch) }
   }
 
   // Late spans follow the remembered decision, and that's what was done with their trace.
@@ -105,7 +112,7 @@ export fn Assembler.flush(edit self) -> List<Trace> {
   spec before = old self
 
   claim @buffer.traces.is_empty() and @settings == before.settings
-  claim @has_settled(before, result)
+  claim @has_settled(before, result) and @has_let_go_of(result)
   claim @remembers(before.decisions, result)
 
   @decide_due(none)
@@ -152,7 +159,11 @@ fn Assembler.admit(edit self, batch: [Span], now: Moment) -> List<Node> {
 fn Assembler.decide_due(edit self, now: Moment?) -> List<Trace> {
   spec before = old self
 
-  claim @has_settled(before, result)
+  claim @has_settled(before, result) and @has_let_go_of(result)
+  claim every span: Span {
+    if @buffer.holds(span) { before.buffer.holds(span) }
+  }
+
   claim @remembers(before.decisions, result)
   claim if now is none { @buffer.traces.is_empty() } else { @buffer.bytes <= @settings.max_bytes }
   claim @decisions.bytes <= @settings.max_decision_bytes and @settings == before.settings
@@ -161,7 +172,7 @@ fn Assembler.decide_due(edit self, now: Moment?) -> List<Trace> {
   while @next_due(now) is some((id, ending)) {
     // Both claims hold after each trace, since a decision touches no other trace.
     invariant @has_settled(before, kept) and @remembers(before.decisions, kept)
-    invariant every trace in kept { not @buffer.traces.has(trace.id) }
+    invariant @has_let_go_of(kept)
     invariant every other: TraceId {
       if before.decisions.by_trace.has(other) { @decisions.by_trace.has(other) }
     }
@@ -256,7 +267,7 @@ spec fn has_span(traces: [Trace], span: Span) -> Bool {
 }
 
 spec fn is_source_of(buffer: Buffer, trace: Trace) -> Bool {
-  trace.is_sound() and every span: Span {
+  trace.is_sound() and trace.spans().all_distinct(span => span) and every span: Span {
     trace.has(span) == (span.trace_id == trace.id and buffer.holds(span))
   }
 }
@@ -268,6 +279,11 @@ spec fn Assembler.has_settled(self, before: Assembler, kept: [Trace]) -> Bool {
       @buffer.holds(span) or has_span(kept, span)
     }
   }) and every trace in kept { is_source_of(before.buffer, trace) }
+}
+
+// No trace comes out twice, or is left waiting to come out again.
+spec fn Assembler.has_let_go_of(self, kept: [Trace]) -> Bool {
+  kept.all_distinct(trace => trace.id) and every trace in kept { not @buffer.traces.has(trace.id) }
 }
 
 // An earlier decision is never changed, and a new one says whether its trace was kept.

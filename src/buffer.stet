@@ -84,7 +84,7 @@ pub fn Buffer.soonest(self) -> TraceId? {
 pub fn Buffer.close(edit self, id: TraceId, ending: Ending, settings: Settings) -> Closed {
   require @traces.has(id)
 
-  claim result.id == id
+  claim result.id == id and result.spans.all_distinct(span => span)
   claim every span: Span {
     result.spans.has(span) == (span.trace_id == id and (old self).holds(span))
   }

@@ -70,6 +70,7 @@ pub fn Pending.deadline(self, settings: Settings) -> (Moment, Ending) {
 
 pub fn Pending.into_spans(take self) -> List<Span> {
   claim every span: Span { result.has(span) == (old self).spans.has(span) }
+  claim result.all_distinct(span => span)
 
   (take @spans).into_list()
 }
