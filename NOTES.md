@@ -25,6 +25,6 @@
 - Skew is worked out for each trace by itself. All of a host's spans move together, and no clock moves if every call already fits in its caller.
 - A clock that has to move goes toward the middle of where its calls fit, but by at most twice its miss, unless other clocks' calls need more.
 - Async work only has to start after its parent starts. A call that's longer than its caller, or that succeeded under a caller that failed, only has to start inside it.
-- A span whose start isn't positive, or that ends before it starts, is no evidence of skew. A span whose corrected times would overflow isn't moved.
+- A span whose start isn't positive, or that ends before it starts, is no evidence of skew. A span whose shift or corrected times would overflow isn't moved.
 - If a trace's calls contradict each other, or need over 64 rounds to settle, each clock gets a best guess and some calls may still stick out.
 - A late span gets the shift that its host had in the kept trace, or none if that host wasn't in it.

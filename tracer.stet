@@ -99,6 +99,9 @@ export fn Assembler.push(edit self, batch: [Span], now: Moment) -> Output {
   claim every node in result.late { node.keeps_duration() }
   claim @remembers(before.decisions, result.kept)
 
+  // A late span gets the remembered shift, which is the one that its host had in the kept trace.
+  claim every node in result.late { before.has_shifted(node) }
+
   claim @settings == before.settings
   claim @buffer.bytes <= @settings.max_bytes and @decisions.bytes <= @settings.max_decision_bytes
 
@@ -136,7 +139,7 @@ fn Assembler.admit(edit self, batch: [Span], now: Moment) -> List<Node> {
   claim every span: Span { @buffer.holds(span) == before.is_in_time(span, batch) }
   claim result.map(node => node.span)
     == batch.filter(span => before.decisions.is_kept(span.trace_id))
-  claim every node in result { node.keeps_duration() }
+  claim every node in result { node.keeps_duration() and before.has_shifted(node) }
 
   var late = List<Node>()
   for span in batch {
@@ -217,7 +220,7 @@ fn Assembler.decide(edit self, id: TraceId, ending: Ending) -> Trace? {
   }
 
   claim if result is some(trace) {
-    trace.id == id and is_source_of(before.buffer, trace)
+    trace.id == id and is_source_of(before.buffer, trace) and @has_shifts_of(trace)
   } else {
     every span: Span {
       not (before.must_keep(span) and span.trace_id == id and before.buffer.holds(span))
@@ -229,6 +232,10 @@ fn Assembler.decide(edit self, id: TraceId, ending: Ending) -> Trace? {
 
   // Sorting keeps the answer from depending on which span happened to arrive first.
   closed.spans.sort_by(span => (span.start, span.id))
+  prove every span: Span {
+    closed.spans.has(span) == (span.trace_id == id and before.buffer.holds(span))
+  }
+
   tree = Tree.of(closed.spans)
   sightings = if has_known_shape(closed) {
     some(@shapes.record(shape_of(closed.spans, tree)))
@@ -237,6 +244,7 @@ fn Assembler.decide(edit self, id: TraceId, ending: Ending) -> Trace? {
   }
 
   reasons = Reasons.of(closed.spans, closed.spans[tree.roots[0]], sightings, @settings)
+  prove closed.spans[tree.roots[0]].trace_id == id
   if not reasons.any() {
     @decisions.remember(id, :dropped)
     @counts.traces_dropped += 1
@@ -286,16 +294,24 @@ spec fn Assembler.has_let_go_of(self, kept: [Trace]) -> Bool {
   kept.all_distinct(trace => trace.id) and every trace in kept { not @buffer.traces.has(trace.id) }
 }
 
-// An earlier decision is never changed, and a new one says whether its trace was kept.
+// An earlier decision is never changed, and a new one says whether its trace was kept, and with
+// what shifts.
 spec fn Assembler.remembers(self, earlier: Decisions, kept: [Trace]) -> Bool {
-  every id: TraceId {
+  (every trace in kept { @has_shifts_of(trace) }) and every id: TraceId {
     if @decisions.by_trace.has(id) {
-      @decisions.is_kept(id)
-        == if earlier.by_trace.has(id) {
-          earlier.is_kept(id)
-        } else {
-          any trace in kept { trace.id == id }
-        }
+      if earlier.by_trace.has(id) {
+        identical(@decisions.by_trace.get(id), earlier.by_trace.get(id))
+      } else {
+        @decisions.is_kept(id) == any trace in kept { trace.id == id }
+      }
     }
   }
+}
+
+spec fn Assembler.has_shifts_of(self, trace: Trace) -> Bool {
+  if @decisions.by_trace.get(trace.id) is some(:kept(shifts)) { trace.is_shifted_by(shifts) }
+}
+
+spec fn Assembler.has_shifted(self, late: Node) -> Bool {
+  @decisions.by_trace.get(late.span.trace_id) is some(:kept(shifts)) and late.is_shifted_by(shifts)
 }

@@ -1,4 +1,4 @@
-import ./src/samples { Call, at_second, call, in_trace, request, trace_id }
+import ./src/samples { Call, Tangle, at_second, call, in_trace, request, tangled, trace_id }
 
 // With these, only a failed or slow trace is kept.
 const strict = Settings { unusual_below: 0, sample_per_million: 0 }
@@ -55,6 +55,20 @@ test "a late span of a kept trace is stored, and shifted as the rest of its cloc
   expect assembler.push_at(99, [span])
     == Output { kept: [], late: [Node { span, start: 1030, end: 1040 }] }
   expect assembler.flush() == []
+}
+
+test "a late repeat gets the times that were stored, unless it's from a new host" (
+  tangles: List<Tangle>,
+) {
+  var assembler = Assembler.new(Settings { sample_per_million: 1_000_000 })
+  _ = assembler.push_at(0, tangled(tangles))
+  for node in assembler.flush().flat_map(trace => trace.nodes) {
+    stranger = Span { ..node.span, host: "new" }
+    expect assembler.push_at(1, [node.span, stranger]).late == [
+      Node { ..node, children: [] },
+      Node { span: stranger, start: stranger.start, end: stranger.end },
+    ]
+  }
 }
 
 test "a late span of a dropped trace is dropped, even if it's an error" {

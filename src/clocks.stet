@@ -19,8 +19,12 @@ pub data Interval { start: UnixNanos, end: UnixNanos }
 data Gap { earlier: Size, later: Size, nanos: i128 }
 
 pub fn Shifts.of(spans: [Span], tree: Tree) -> Shifts {
+  claim result.are_for(spans)
+
   var names = Map<Str, Size>(), clock_of = List.filled(spans.size, Size(0))
   for at in tree.top_down {
+    invariant every name, _ in names { has_clock(spans, name) }
+
     clock_of[at] = names.get_or_insert(spans[at].clock(), names.size)
   }
 
@@ -30,6 +34,8 @@ pub fn Shifts.of(spans: [Span], tree: Tree) -> Shifts {
 
   var by_clock = Map<Text, i128>()
   for name, clock in names {
+    invariant every other, _ in by_clock { has_clock(spans, other) }
+
     if shifts[clock] != 0 { by_clock[name] = shifts[clock] }
   }
 
@@ -158,4 +164,13 @@ fn widen(edit shifts: [i128], gaps: [Gap], is_raising: Bool) -> Bool {
 
 fn shortfall(shifts: [i128], gap: Gap) -> i128 {
   shifts[gap.earlier] + gap.nanos - shifts[gap.later]
+}
+
+// Only these spans' clocks have shifts.
+pub spec fn Shifts.are_for(self, spans: [Span]) -> Bool {
+  every name, _ in @by_clock { has_clock(spans, name) }
+}
+
+spec fn has_clock(spans: [Span], name: Str) -> Bool {
+  any span in spans { span.clock() == name }
 }

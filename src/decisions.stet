@@ -35,7 +35,7 @@ pub spec fn Decisions.is_kept(self, id: TraceId) -> Bool { @by_trace.get(id) is 
 pub fn Decisions.remember(edit self, id: TraceId, take decision: Decision) {
   require not @by_trace.has(id)
 
-  claim @by_trace.has(id) and @is_kept(id) == (old decision is :kept(_))
+  claim identical(@by_trace.get(id), some(old decision))
   claim every other: TraceId {
     other == id or identical(@by_trace.get(other), (old @by_trace).get(other))
   }

@@ -34,6 +34,7 @@ pub fn Trace.assemble(
   claim result.id == (old closed).id and result.reasons == reasons
   claim result.nodes.map(node => node.span) == (old closed).spans
   claim result.is_sound()
+  claim if shifts.are_for((old closed).spans) { result.is_shifted_by(shifts) }
 
   Closed { id, spans, ending, is_whole } = take closed
   var nodes = List<Node>()
@@ -42,7 +43,7 @@ pub fn Trace.assemble(
   for at, children in take tree.children {
     invariant nodes.size == (old tree).children.size and nodes.size == (old closed).spans.size
     invariant every i, node in nodes {
-      node.span == (old closed).spans[i] and node.keeps_duration()
+      node.span == (old closed).spans[i] and node.keeps_duration() and node.is_shifted_by(shifts)
     }
 
     invariant every i in 0..at { is_permutation(nodes[i].children, (old tree).children[i]) }
@@ -66,6 +67,8 @@ pub fn Trace.assemble(
 // No span's duration has changed, each node is found once below the roots, and the critical path
 // covers exactly the first root's time, with spans that were running.
 pub spec fn Trace.is_sound(self) -> Bool {
+  opaque
+
   @nodes.all(node => node.keeps_duration())
     and is_tree_of(@spans(), @roots, @nodes.map(node => node.children))
     and @roots.size > 0
@@ -77,3 +80,10 @@ pub spec fn Trace.is_sound(self) -> Bool {
 pub spec fn Trace.spans(self) -> [Span] { @nodes.map(node => node.span) }
 
 pub spec fn Trace.has(self, span: Span) -> Bool { @spans().has(span) }
+
+// These are the shifts that the trace's clocks were given, and no other clock has one.
+pub spec fn Trace.is_shifted_by(self, shifts: Shifts) -> Bool {
+  opaque
+
+  shifts.are_for(@spans()) and every node in @nodes { node.is_shifted_by(shifts) }
+}
