@@ -8,7 +8,7 @@ import ./src/clocks { Shifts }
 import ./src/decisions { Decisions }
 import ./src/node { Node }
 import ./src/pending { Ending }
-import ./src/policy { Reasons, is_sampled }
+import ./src/policy { Reasons, is_always_slow, is_sampled }
 import ./src/settings { Settings }
 import ./src/shape { History, shape_of }
 import ./src/span { Span, TraceId }
@@ -72,7 +72,8 @@ export fn Assembler.new(settings: Settings) -> Assembler {
 export fn Assembler.push(edit self, batch: [Span], now: Moment) -> Output {
   spec before = old self
 
-  // No error or sampled span is lost. If it came in time, it's still waiting or has just been kept.
+  // No failed, slow or sampled span is lost. If it came in time, it's still waiting or has just
+  // been kept.
   claim every span: Span {
     if before.must_keep(span) and before.is_in_time(span, batch) {
       @buffer.holds(span) or has_span(result.kept, span)
@@ -87,6 +88,7 @@ export fn Assembler.push(edit self, batch: [Span], now: Moment) -> Output {
   }
 
   claim @has_let_go_of(result.kept)
+  claim every trace in result.kept { trace.has_true_reasons(@settings) }
 
   // Only spans that came in time are waiting, so a late one can't come out again in a trace.
   claim every span: Span {
@@ -220,7 +222,10 @@ fn Assembler.decide(edit self, id: TraceId, ending: Ending) -> Trace? {
   }
 
   claim if result is some(trace) {
-    trace.id == id and is_source_of(before.buffer, trace) and @has_shifts_of(trace)
+    trace.id == id
+      and is_source_of(before.buffer, trace)
+      and @has_shifts_of(trace)
+      and trace.has_true_reasons(@settings)
   } else {
     every span: Span {
       not (before.must_keep(span) and span.trace_id == id and before.buffer.holds(span))
@@ -262,7 +267,9 @@ fn Assembler.decide(edit self, id: TraceId, ending: Ending) -> Trace? {
 fn has_known_shape(closed: Closed) -> Bool { closed.is_whole or closed.ending == :quiet }
 
 spec fn Assembler.must_keep(self, span: Span) -> Bool {
-  span.is_error or is_sampled(span.trace_id, @settings.sample_per_million)
+  span.is_error
+    or is_sampled(span.trace_id, @settings.sample_per_million)
+    or is_always_slow(span, @settings)
 }
 
 // The span is waiting, or is in the batch and its trace hasn't been decided.
@@ -280,13 +287,17 @@ spec fn is_source_of(buffer: Buffer, trace: Trace) -> Bool {
   }
 }
 
-// Each span that must be kept is still waiting or was kept, and each kept trace has its own spans.
+// Each span that must be kept is still waiting or was kept, and each kept trace has its own spans
+// and a true reason.
 spec fn Assembler.has_settled(self, before: Assembler, kept: [Trace]) -> Bool {
   (every span: Span {
     if before.must_keep(span) and before.buffer.holds(span) {
       @buffer.holds(span) or has_span(kept, span)
     }
-  }) and every trace in kept { is_source_of(before.buffer, trace) }
+  })
+    and every trace in kept {
+      is_source_of(before.buffer, trace) and trace.has_true_reasons(before.settings)
+    }
 }
 
 // No trace comes out twice, or is left waiting to come out again.

@@ -9,8 +9,8 @@ pub data Reasons { is_failed: Bool, is_slow: Bool, is_unusual: Bool, is_sampled:
 
 // `sightings` is how many recent traces had this one's shape, or none if its shape isn't known.
 pub fn Reasons.of(spans: [Span], root: Span, sightings: Int?, settings: Settings) -> Reasons {
-  claim result.is_failed == any span in spans { span.is_error }
-  claim result.is_sampled == is_sampled(root.trace_id, settings.sample_per_million)
+  claim result.are_true_of(spans, root, settings)
+  claim result.is_unusual == (sightings is some(count) and count < settings.unusual_below)
 
   // Durations are the same on every clock, so skew can't make a trace look slow.
   limit = i128(slow_limit(root, settings).micros()) * 1000
@@ -25,6 +25,8 @@ pub fn Reasons.of(spans: [Span], root: Span, sightings: Int?, settings: Settings
 pub fn Reasons.any(self) -> Bool { @is_failed or @is_slow or @is_unusual or @is_sampled }
 
 fn slow_limit(root: Span, settings: Settings) -> Duration {
+  claim result == limit_for(root, settings)
+
   own = settings.slow_limits.first_where(
     it => it.service == root.service and it.operation == root.operation
   )
@@ -35,6 +37,32 @@ fn slow_limit(root: Span, settings: Settings) -> Duration {
 // old and new collectors disagree.
 pub fn is_sampled(id: TraceId, per_million: PerMillion) -> Bool {
   splitmix.mix(splitmix.mix(id.high) ^ id.low) % 1_000_000 < per_million
+}
+
+// The trace is called failed, slow or sampled exactly if it is.
+pub spec fn Reasons.are_true_of(self, spans: [Span], root: Span, settings: Settings) -> Bool {
+  @is_failed == (any span in spans { span.is_error })
+    and @is_sampled == is_sampled(root.trace_id, settings.sample_per_million)
+    and @is_slow == any span in spans { lasts(span, limit_for(root, settings)) }
+}
+
+// The span makes its trace slow, whichever root that has.
+pub spec fn is_always_slow(span: Span, settings: Settings) -> Bool {
+  lasts(span, settings.slow_after)
+    and every own in settings.slow_limits { lasts(span, own.slow_after) }
+}
+
+spec fn lasts(span: Span, limit: Duration) -> Bool {
+  span.end - span.start >= limit.micros() * 1000
+}
+
+// The first limit that names the root's operation, or else the general one.
+spec fn limit_for(root: Span, settings: Settings) -> Duration {
+  limits = settings.slow_limits
+  match limits.find_where(it => it.service == root.service and it.operation == root.operation) {
+    some(at) => limits[at].slow_after
+    none => settings.slow_after
+  }
 }
 
 // A collector with a higher rate keeps all that one with a lower rate does.

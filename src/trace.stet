@@ -6,6 +6,7 @@ import ./critical_path { Segment, critical_path, is_during, tiles }
 import ./node { Node }
 import ./pending { Ending }
 import ./policy { Reasons }
+import ./settings { Settings }
 import ./span { Span, TraceId }
 import ./tree { Tree, is_tree_of, order_is_ignored }
 
@@ -32,6 +33,7 @@ pub fn Trace.assemble(
   proved require is_tree_of(closed.spans, tree.roots, tree.children)
 
   claim result.id == (old closed).id and result.reasons == reasons
+  claim result.roots == (old tree).roots
   claim result.nodes.map(node => node.span) == (old closed).spans
   claim result.is_sound()
   claim if shifts.are_for((old closed).spans) { result.is_shifted_by(shifts) }
@@ -86,4 +88,14 @@ pub spec fn Trace.is_shifted_by(self, shifts: Shifts) -> Bool {
   opaque
 
   shifts.are_for(@spans()) and every node in @nodes { node.is_shifted_by(shifts) }
+}
+
+// The trace has a reason to be kept, and is called failed, slow or sampled exactly if it is.
+pub spec fn Trace.has_true_reasons(self, settings: Settings) -> Bool {
+  opaque
+
+  (@reasons.is_failed or @reasons.is_slow or @reasons.is_unusual or @reasons.is_sampled)
+    and @roots.size > 0
+    and @roots[0] < @nodes.size
+    and @reasons.are_true_of(@spans(), @spans()[@roots[0]], settings)
 }
