@@ -55,6 +55,7 @@ pub type Assembler {
 }
   // A trace isn't judged again while its decision is remembered.
   claim every id, _ in @buffer.traces { not @decisions.by_trace.has(id) }
+  claim @shapes.capacity == @settings.shape_window
 
 export fn default_settings() -> Settings { Settings {} }
 
@@ -89,6 +90,7 @@ export fn Assembler.push(edit self, batch: [Span], now: Moment) -> Output {
 
   claim @has_let_go_of(result.kept)
   claim every trace in result.kept { trace.has_true_reasons(@settings) }
+  claim @has_compared_shapes(before, result.kept)
 
   // Only spans that came in time are waiting, so a late one can't come out again in a trace.
   claim every span: Span {
@@ -118,6 +120,7 @@ export fn Assembler.flush(edit self) -> List<Trace> {
 
   claim @buffer.traces.is_empty() and @settings == before.settings
   claim @has_settled(before, result) and @has_let_go_of(result)
+  claim @has_compared_shapes(before, result)
   claim @remembers(before.decisions, result)
 
   @decide_due(none)
@@ -138,6 +141,7 @@ fn Assembler.admit(edit self, batch: [Span], now: Moment) -> List<Node> {
   spec before = old self
 
   claim identical(@decisions, before.decisions) and @settings == before.settings
+  claim identical(@shapes, before.shapes)
   claim every span: Span { @buffer.holds(span) == before.is_in_time(span, batch) }
   claim result.map(node => node.span)
     == batch.filter(span => before.decisions.is_kept(span.trace_id))
@@ -169,6 +173,7 @@ fn Assembler.decide_due(edit self, now: Moment?) -> List<Trace> {
     if @buffer.holds(span) { before.buffer.holds(span) }
   }
 
+  claim @has_compared_shapes(before, result)
   claim @remembers(before.decisions, result)
   claim if now is none { @buffer.traces.is_empty() } else { @buffer.bytes <= @settings.max_bytes }
   claim @decisions.bytes <= @settings.max_decision_bytes and @settings == before.settings
@@ -177,7 +182,7 @@ fn Assembler.decide_due(edit self, now: Moment?) -> List<Trace> {
   while @next_due(now) is some((id, ending)) {
     // Both claims hold after each trace, since a decision touches no other trace.
     invariant @has_settled(before, kept) and @remembers(before.decisions, kept)
-    invariant @has_let_go_of(kept)
+    invariant @has_let_go_of(kept) and @has_compared_shapes(before, kept)
     invariant every other: TraceId {
       if before.decisions.by_trace.has(other) { @decisions.by_trace.has(other) }
     }
@@ -230,6 +235,11 @@ fn Assembler.decide(edit self, id: TraceId, ending: Ending) -> Trace? {
     every span: Span {
       not (before.must_keep(span) and span.trace_id == id and before.buffer.holds(span))
     }
+  }
+
+  claim before.shapes.all.is_prefix_of(@shapes.all)
+  claim if result is some(trace) {
+    trace.is_judged_by(@shapes.all, before.shapes.all.size, @settings)
   }
 
   var closed = @buffer.close(id, ending, @settings)
@@ -298,6 +308,13 @@ spec fn Assembler.has_settled(self, before: Assembler, kept: [Trace]) -> Bool {
     and every trace in kept {
       is_source_of(before.buffer, trace) and trace.has_true_reasons(before.settings)
     }
+}
+
+// The history of shapes only grows, and each kept trace was compared with it as it then stood.
+spec fn Assembler.has_compared_shapes(self, before: Assembler, kept: [Trace]) -> Bool {
+  before.shapes.all.is_prefix_of(@shapes.all) and every trace in kept {
+    trace.is_judged_by(@shapes.all, before.shapes.all.size, @settings)
+  }
 }
 
 // No trace comes out twice, or is left waiting to come out again.

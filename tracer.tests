@@ -1,4 +1,6 @@
-import ./src/samples { Call, Tangle, at_second, call, in_trace, request, tangled, trace_id }
+import ./src/samples {
+  Call, Service, Tangle, at_second, call, in_trace, request, tangled, trace_id,
+}
 
 // With these, only a failed or slow trace is kept.
 const strict = Settings { unusual_below: 0, sample_per_million: 0 }
@@ -92,6 +94,24 @@ test "the first few traces of each shape are kept" {
   for low in 1..=5 { _ = assembler.push_at(0, [in_trace(u64(low), call(1, 0))]) }
   _ = assembler.push_at(0, [in_trace(6, call(1, 0)), in_trace(6, call(2, 1))])
   expect assembler.push_at(5).kept.map(trace => trace.id.low) == [1, 2, 3, 6]
+}
+
+type Window = Int where 0 <= it <= 6
+
+// The claims don't say that a dropped trace's shape is counted, or that a piece's isn't.
+test "each whole trace counts toward what's usual, whether or not it's kept" (
+  sent: List<(Service, Bool)>,
+  window: Window,
+) {
+  var assembler =
+    Assembler.new(Settings { ..strict, max_bytes: 0, unusual_below: 2, shape_window: window })
+  var counted = List<Service>()
+  for at, (service, is_whole) in sent {
+    is_rare = counted.last_items(window).count(it => it == service) < 2
+    span = in_trace(u64(at), call(1, if is_whole { 0 } else { 9 }, service: service.name))
+    expect assembler.push_at(0, [span]).kept.size == if is_whole and is_rare { 1 } else { 0 }
+    if is_whole { counted.push(service) }
+  }
 }
 
 test "a trace that was forced out in pieces isn't called unusual" {

@@ -49,12 +49,25 @@ table magnitude(repeats: Int) -> u64 {
 }
 
 // The shapes of the last few traces.
-pub type History { capacity: Size, recent: Deque<Shape> = Deque(), counts: Map<Shape, Int> = Map() }
+pub type History {
+  pub readonly capacity: Size,
+  recent: Deque<Shape> = Deque(),
+  counts: Map<Shape, Int> = Map(),
+  // Every shape that was ever recorded.
+  pub readonly all: ProofOnly<List<Shape>> = proof_only([]),
+}
+  claim @recent.items() == @all[max(0, @all.size - @capacity)..]
+  claim every shape: Shape {
+    (@counts.get(shape) else 0) == @recent.items().count_of(shape)
+  }
 
 pub fn History.new(capacity: Size) -> History { History { capacity } }
 
 // Adds a shape, and returns how many of the traces before it had the same one.
 pub fn History.record(edit self, shape: Shape) -> Int {
+  claim @all == old @all + [shape] and @capacity == old @capacity
+  claim result == sightings_in(old @all, @capacity, shape)
+
   earlier = @counts.get(shape) else 0
   @counts.increment(shape)
   @recent.push_back(shape)
@@ -64,5 +77,13 @@ pub fn History.record(edit self, shape: Shape) -> Int {
     if @counts[oldest] == 0 { @counts.swap_remove(oldest) }
   }
 
+  @all = proof_only(@all + [shape])
   earlier
 }
+
+pub spec fn sightings_in(earlier: [Shape], window: Size, shape: Shape) -> Int {
+  earlier[max(0, earlier.size - window)..].count_of(shape)
+}
+
+// Only claims call this. To them, the result is none if the call wouldn't return.
+pub fn shape_of_spans(spans: [Span]) -> Shape? { shape_of(spans, Tree.of(spans)) }

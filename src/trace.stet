@@ -7,6 +7,7 @@ import ./node { Node }
 import ./pending { Ending }
 import ./policy { Reasons }
 import ./settings { Settings }
+import ./shape { Shape, shape_of_spans, sightings_in }
 import ./span { Span, TraceId }
 import ./tree { Tree, is_tree_of, order_is_ignored }
 
@@ -34,6 +35,7 @@ pub fn Trace.assemble(
 
   claim result.id == (old closed).id and result.reasons == reasons
   claim result.roots == (old tree).roots
+  claim result.ending == (old closed).ending and result.is_whole == (old closed).is_whole
   claim result.nodes.map(node => node.span) == (old closed).spans
   claim result.is_sound()
   claim if shifts.are_for((old closed).spans) { result.is_shifted_by(shifts) }
@@ -98,4 +100,24 @@ pub spec fn Trace.has_true_reasons(self, settings: Settings) -> Bool {
     and @roots.size > 0
     and @roots[0] < @nodes.size
     and @reasons.are_true_of(@spans(), @spans()[@roots[0]], settings)
+}
+
+// The trace is called unusual exactly if too few of the shapes just before its own were the same.
+// Its own is among `shapes[first..]`, unless it was cut short while it lacked a parent.
+pub spec fn Trace.is_judged_by(self, shapes: [Shape], first: Int, settings: Settings) -> Bool {
+  if not @is_whole and @ending != :quiet { return not @reasons.is_unusual }
+  any at in max(first, 0)..shapes.size { @is_judged_after(shapes[..at], shapes[at], settings) }
+}
+
+pub spec fn Trace.is_judged_after(
+  self,
+  earlier: [Shape],
+  shape: Shape,
+  settings: Settings,
+) -> Bool {
+  opaque
+
+  shape_of_spans(@spans()) == shape
+    and @reasons.is_unusual
+      == (sightings_in(earlier, settings.shape_window, shape) < settings.unusual_below)
 }
