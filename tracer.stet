@@ -5,7 +5,7 @@
 
 import ./src/buffer { Buffer, Closed }
 import ./src/clocks { Shifts }
-import ./src/decisions { Decisions }
+import ./src/decisions { Decisions, Ledger }
 import ./src/node { Node }
 import ./src/pending { Ending }
 import ./src/policy { Reasons, is_always_slow, is_sampled }
@@ -101,10 +101,13 @@ export fn Assembler.push(edit self, batch: [Span], now: Moment) -> Output {
   claim result.late.map(node => node.span)
     == batch.filter(span => before.decisions.is_kept(span.trace_id))
   claim every node in result.late { node.keeps_duration() }
-  claim @remembers(before.decisions, result.kept)
+  claim remembers(@decisions.ledger(), before.decisions, result.kept)
 
   // A late span gets the remembered shift, which is the one that its host had in the kept trace.
   claim every node in result.late { before.has_shifted(node) }
+
+  // A decision is only forgotten to make room, and the oldest goes first.
+  claim @forgets_only_for_room(before, batch, result.kept)
 
   claim @settings == before.settings
   claim @buffer.bytes <= @settings.max_bytes and @decisions.bytes <= @settings.max_decision_bytes
@@ -121,7 +124,8 @@ export fn Assembler.flush(edit self) -> List<Trace> {
   claim @buffer.traces.is_empty() and @settings == before.settings
   claim @has_settled(before, result) and @has_let_go_of(result)
   claim @has_compared_shapes(before, result)
-  claim @remembers(before.decisions, result)
+  claim remembers(@decisions.ledger(), before.decisions, result)
+  claim @forgets_only_for_room(before, [], result)
 
   @decide_due(none)
 }
@@ -142,6 +146,7 @@ fn Assembler.admit(edit self, batch: [Span], now: Moment) -> List<Node> {
 
   claim identical(@decisions, before.decisions) and @settings == before.settings
   claim identical(@shapes, before.shapes)
+  claim every id: TraceId { @buffer.traces.has(id) == before.is_open(id, batch) }
   claim every span: Span { @buffer.holds(span) == before.is_in_time(span, batch) }
   claim result.map(node => node.span)
     == batch.filter(span => before.decisions.is_kept(span.trace_id))
@@ -174,18 +179,18 @@ fn Assembler.decide_due(edit self, now: Moment?) -> List<Trace> {
   }
 
   claim @has_compared_shapes(before, result)
-  claim @remembers(before.decisions, result)
+  claim remembers(@decisions.ledger(), before.decisions, result)
+  claim @forgets_only_for_room(before, [], result)
   claim if now is none { @buffer.traces.is_empty() } else { @buffer.bytes <= @settings.max_bytes }
   claim @decisions.bytes <= @settings.max_decision_bytes and @settings == before.settings
 
   var kept = List<Trace>()
   while @next_due(now) is some((id, ending)) {
     // Both claims hold after each trace, since a decision touches no other trace.
-    invariant @has_settled(before, kept) and @remembers(before.decisions, kept)
+    invariant @has_settled(before, kept) and remembers(@decisions.ledger(), before.decisions, kept)
     invariant @has_let_go_of(kept) and @has_compared_shapes(before, kept)
-    invariant every other: TraceId {
-      if before.decisions.by_trace.has(other) { @decisions.by_trace.has(other) }
-    }
+    invariant @has_made(@decisions.ledger(), before, [], kept)
+    invariant every other, _ in @buffer.traces { before.buffer.traces.has(other) }
 
     invariant every span: Span {
       @buffer.holds(span) == (@buffer.traces.has(span.trace_id) and before.buffer.holds(span))
@@ -194,7 +199,10 @@ fn Assembler.decide_due(edit self, now: Moment?) -> List<Trace> {
     if @decide(id, ending) is some(trace) { kept.push(trace) }
   }
 
+  spec all = @decisions.ledger()
   @decisions.trim(@settings.max_decision_bytes)
+  prove @has_made(all, before, [], kept)
+    and @decisions.has_newest_of(all, @settings.max_decision_bytes)
   kept
 }
 
@@ -222,6 +230,7 @@ fn Assembler.decide(edit self, id: TraceId, ending: Ending) -> Trace? {
   }
 
   claim @decisions.by_trace.has(id) and @decisions.is_kept(id) == (result is not none)
+  claim @decisions.ledger().adds_to(before.decisions)
   claim every other: TraceId {
     other == id or identical(@decisions.by_trace.get(other), before.decisions.by_trace.get(other))
   }
@@ -229,7 +238,7 @@ fn Assembler.decide(edit self, id: TraceId, ending: Ending) -> Trace? {
   claim if result is some(trace) {
     trace.id == id
       and is_source_of(before.buffer, trace)
-      and @has_shifts_of(trace)
+      and has_shifts_of(@decisions.ledger(), trace)
       and trace.has_true_reasons(@settings)
   } else {
     every span: Span {
@@ -324,22 +333,55 @@ spec fn Assembler.has_let_go_of(self, kept: [Trace]) -> Bool {
 
 // An earlier decision is never changed, and a new one says whether its trace was kept, and with
 // what shifts.
-spec fn Assembler.remembers(self, earlier: Decisions, kept: [Trace]) -> Bool {
-  (every trace in kept { @has_shifts_of(trace) }) and every id: TraceId {
-    if @decisions.by_trace.has(id) {
+spec fn remembers(ledger: Ledger, earlier: Decisions, kept: [Trace]) -> Bool {
+  (every trace in kept { has_shifts_of(ledger, trace) }) and every id: TraceId {
+    if ledger.by_trace.has(id) {
       if earlier.by_trace.has(id) {
-        identical(@decisions.by_trace.get(id), earlier.by_trace.get(id))
+        identical(ledger.by_trace.get(id), earlier.by_trace.get(id))
       } else {
-        @decisions.is_kept(id) == any trace in kept { trace.id == id }
+        (ledger.by_trace.get(id) is some(:kept(_))) == any trace in kept { trace.id == id }
       }
     }
   }
 }
 
-spec fn Assembler.has_shifts_of(self, trace: Trace) -> Bool {
-  if @decisions.by_trace.get(trace.id) is some(:kept(shifts)) { trace.is_shifted_by(shifts) }
+spec fn has_shifts_of(ledger: Ledger, trace: Trace) -> Bool {
+  if ledger.by_trace.get(trace.id) is some(:kept(shifts)) { trace.is_shifted_by(shifts) }
 }
 
 spec fn Assembler.has_shifted(self, late: Node) -> Bool {
   @decisions.by_trace.get(late.span.trace_id) is some(:kept(shifts)) and late.is_shifted_by(shifts)
+}
+
+// The trace is waiting, or has a span in the batch and hasn't been decided.
+spec fn Assembler.is_open(self, id: TraceId, batch: [Span]) -> Bool {
+  @buffer.traces.has(id)
+    or (not @decisions.by_trace.has(id) and any span in batch { span.trace_id == id })
+}
+
+spec fn Assembler.forgets_only_for_room(
+  self,
+  before: Assembler,
+  batch: [Span],
+  kept: [Trace],
+) -> Bool {
+  any all: Ledger {
+    @has_made(all, before, batch, kept)
+      and @decisions.has_newest_of(all, @settings.max_decision_bytes)
+  }
+}
+
+// `all` has the earlier decisions, and then one for each trace that has just stopped waiting.
+spec fn Assembler.has_made(
+  self,
+  all: Ledger,
+  before: Assembler,
+  batch: [Span],
+  kept: [Trace],
+) -> Bool {
+  all.adds_to(before.decisions) and remembers(all, before.decisions, kept) and every id: TraceId {
+    all.by_trace.has(id)
+      == (before.decisions.by_trace.has(id)
+        or (before.is_open(id, batch) and not @buffer.traces.has(id)))
+  }
 }

@@ -89,6 +89,19 @@ test "once a decision is forgotten, a late span starts a new trace" {
   expect assembler.flush().map(trace => span_ids(trace)) == [[2]]
 }
 
+test "with room for three decisions, late spans follow the last three" {
+  var assembler = Assembler.new(Settings {
+    ..strict,
+    max_bytes: 0,
+    max_decision_bytes: 3 * decisions.bytes_for(:dropped),
+  })
+
+  for low in [u64(5), 1, 4, 2, 3] { _ = assembler.push_at(0, [in_trace(low, call(1, 0))]) }
+
+  errors = List.filled_by(5, n => in_trace(u64(n + 1), failed(call(2, 1))))
+  expect assembler.push_at(0, errors).kept.map(trace => trace.id.low) == [1, 5]
+}
+
 test "the first few traces of each shape are kept" {
   var assembler = Assembler.new(Settings { sample_per_million: 0 })
   for low in 1..=5 { _ = assembler.push_at(0, [in_trace(u64(low), call(1, 0))]) }
