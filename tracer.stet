@@ -58,6 +58,7 @@ pub type Assembler {
   // A trace isn't judged again while its decision is remembered.
   claim every id, _ in @buffer.traces { not @decisions.by_trace.has(id) }
   claim @shapes.capacity == @settings.shape_window
+  claim @buffer.has_deadlines(@settings)
 
 export fn default_settings() -> Settings { Settings {} }
 
@@ -107,6 +108,9 @@ export fn Assembler.push(edit self, batch: [Span], now: Moment) -> Output {
 
   // A late span gets the remembered shift, which is the one that its host had in the kept trace.
   claim every node in result.late { before.has_shifted(node) }
+
+  // No trace is left waiting once it's quiet, too old or too large.
+  claim @buffer.may_all_wait(now, @settings)
 
   // A decision is only forgotten to make room, and the oldest goes first.
   claim @forgets_only_for_room(before, batch, result.kept)
@@ -183,6 +187,7 @@ fn Assembler.decide_due(edit self, now: Moment?) -> List<Trace> {
   claim @has_compared_shapes(before, result)
   claim remembers(@decisions.ledger(), before.decisions, result)
   claim @forgets_only_for_room(before, [], result)
+  claim if now is some(time) { @buffer.may_all_wait(time, @settings) }
   claim if now is none { @buffer.traces.is_empty() } else { @buffer.bytes <= @settings.max_bytes }
   claim @decisions.bytes <= @settings.max_decision_bytes and @settings == before.settings
 

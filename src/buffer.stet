@@ -1,6 +1,6 @@
 // Holds the undecided traces, and gives each up when its time comes or memory runs short.
 
-import sorted { SortedSet }
+import sorted { SortedMap }
 import ./pending { Ending, Pending }
 import ./settings { Settings }
 import ./span { Span, TraceId }
@@ -8,12 +8,14 @@ import ./span { Span, TraceId }
 pub type Buffer {
   pub readonly traces: Map<TraceId, Pending> = Map(),
   pub readonly bytes: Int = 0,
-  // Each trace's deadline and the halves of its id. Every call must pass the same settings.
-  deadlines: SortedSet<(Moment, u64, u64)> = SortedSet.new(),
+  // Each trace's deadline and the halves of its id. Every call must pass the same settings. It's a
+  // map because a SortedSet has no claims.
+  deadlines: SortedMap<(Moment, u64, u64), ()> = SortedMap.new(),
   // The most traces that the table has held since it was last shrunk.
   peak: Size = 0,
 }
   claim @bytes == @traces.values().sum(trace => trace.bytes)
+  claim @deadlines.is_valid()
   claim every id, trace in @traces {
     every span in trace.spans { span.trace_id == id }
   }
@@ -23,6 +25,7 @@ pub data Closed { id: TraceId, spans: List<Span>, ending: Ending, is_whole: Bool
 
 pub fn Buffer.new() -> Buffer {
   claim result.traces.is_empty()
+  claim every settings: Settings { result.has_deadlines(settings) }
 
   Buffer {}
 }
@@ -41,6 +44,8 @@ pub fn Buffer.add(edit self, take span: Span, now: Moment, settings: Settings) -
     @traces.has(id) == (id == (old span).trace_id or (old @traces).has(id))
   }
 
+  claim if (old self).has_deadlines(settings) { @has_deadlines(settings) }
+
   id = span.trace_id
   is_first = not @traces.has(id)
   edit trace = @traces.get_or_insert(id, Pending.new(now))
@@ -52,7 +57,7 @@ pub fn Buffer.add(edit self, take span: Span, now: Moment, settings: Settings) -
   due = trace.deadline(settings).0
   if is_first or due != due_before {
     _ = @deadlines.remove((due_before, id.high, id.low))
-    _ = @deadlines.add((due, id.high, id.low))
+    _ = @deadlines.put((due, id.high, id.low), ())
   }
 
   is_new
@@ -62,6 +67,7 @@ pub fn Buffer.add(edit self, take span: Span, now: Moment, settings: Settings) -
 // soonest, since that's the least likely to be waiting for anything.
 pub fn Buffer.next_due(self, now: Moment, settings: Settings) -> (TraceId, Ending)? {
   claim if result is some((id, _)) { @traces.has(id) } else { @bytes <= settings.max_bytes }
+  claim if result is none and @has_deadlines(settings) { @may_all_wait(now, settings) }
 
   id = try @soonest()
   (due, ending) = @traces[id].deadline(settings)
@@ -73,9 +79,12 @@ pub fn Buffer.next_due(self, now: Moment, settings: Settings) -> (TraceId, Endin
 // Returns the trace whose deadline is first.
 pub fn Buffer.soonest(self) -> TraceId? {
   claim if result is some(id) { @traces.has(id) } else { @traces.is_empty() }
+  claim every settings: Settings {
+    if result is some(id) and @has_deadlines(settings) { @is_soonest(id, settings) }
+  }
 
   if @traces.is_empty() { return none }
-  (_, high, low) = @deadlines.first() else panic("every trace has a deadline")
+  (_, high, low) = @deadlines.first()?.key else panic("every trace has a deadline")
   id = TraceId { high, low }
   if not @traces.has(id) { panic("a deadline is removed with its trace") }
   id
@@ -97,6 +106,8 @@ pub fn Buffer.close(edit self, id: TraceId, ending: Ending, settings: Settings) 
     @traces.has(other) == (other != id and (old @traces).has(other))
   }
 
+  claim if (old self).has_deadlines(settings) { @has_deadlines(settings) }
+
   @peak = max(@peak, @traces.size)
   trace = @traces.swap_remove(id) else panic("the trace is required to be there")
   @bytes -= trace.bytes
@@ -110,4 +121,28 @@ pub fn Buffer.close(edit self, id: TraceId, ending: Ending, settings: Settings) 
   _ = @deadlines.remove((trace.deadline(settings).0, id.high, id.low))
   is_whole = trace.is_whole()
   Closed { id, spans: trace.into_spans(), ending, is_whole }
+}
+
+// The index has each trace's deadline, and nothing else.
+pub spec fn Buffer.has_deadlines(self, settings: Settings) -> Bool {
+  opaque
+
+  (every id, trace in @traces {
+    @deadlines.has((trace.deadline(settings).0, id.high, id.low))
+  })
+    and every entry in @deadlines.entries() {
+      @traces.get(TraceId { high: entry.key.1, low: entry.key.2 }) is some(trace)
+        and trace.deadline(settings).0 == entry.key.0
+    }
+}
+
+pub spec fn Buffer.is_soonest(self, id: TraceId, settings: Settings) -> Bool {
+  @traces.get(id) is some(trace)
+    and every _, other in @traces { trace.deadline(settings).0 <= other.deadline(settings).0 }
+}
+
+pub spec fn Buffer.may_all_wait(self, now: Moment, settings: Settings) -> Bool {
+  opaque
+
+  every _, trace in @traces { trace.may_wait(now, settings) }
 }

@@ -51,5 +51,5 @@ test "a runaway trace goes first, and spares the others" {
   closed = buffer.close(trace_id(2), :too_large, settings)
   expect closed.spans == [huge] and not closed.is_whole
   expect buffer.next_due(at_second(1), settings) is none
-  expect buffer.deadlines.size() == 1
+  expect buffer.deadlines.size == 1
 }

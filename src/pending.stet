@@ -20,10 +20,16 @@ pub type Pending {
   ids: Set<SpanId> = Set(),
   // The parents that spans have named, and that haven't arrived.
   awaited: Set<SpanId> = Set(),
-  first_seen: Moment,
-  last_seen: Moment,
+  pub readonly first_seen: Moment,
+  pub readonly last_seen: Moment,
 }
   claim @bytes == trace_overhead + @spans.keys().sum(span => bytes_for(span))
+  claim every id: SpanId {
+    @ids.has(id) == any span in @spans { span.id == id }
+  }
+  claim every id: SpanId {
+    @awaited.has(id) == (not @ids.has(id) and any span in @spans { span.parent_id == id })
+  }
 
 pub fn bytes_for(span: Span) -> Int {
   names = padded(span.service.size) + padded(span.operation.size) + padded(span.host.size)
@@ -34,7 +40,7 @@ pub fn bytes_for(span: Span) -> Int {
 fn padded(size: Size) -> Int { size + min(size / 2, 256) + size / 32 }
 
 pub fn Pending.new(now: Moment) -> Pending {
-  claim result.spans.is_empty()
+  claim result.spans.is_empty() and result.first_seen == now and result.last_seen == now
 
   Pending { first_seen: now, last_seen: now }
 }
@@ -44,6 +50,10 @@ pub fn Pending.add(edit self, take span: Span, now: Moment) -> Bool {
   claim every other: Span {
     @spans.has(other) == (other == old span or (old @spans).has(other))
   }
+
+  claim @first_seen == old @first_seen
+  claim @last_seen
+    == if (old @spans).has(old span) { old @last_seen } else { max(old @last_seen, now) }
 
   (id, parent_id, bytes) = (span.id, span.parent_id, bytes_for(span))
   if not @spans.put(span) { return false }
@@ -57,10 +67,18 @@ pub fn Pending.add(edit self, take span: Span, now: Moment) -> Bool {
 }
 
 // Returns true if no span names a parent that's missing. A lost leaf can't be detected.
-pub fn Pending.is_whole(self) -> Bool { @awaited.is_empty() }
+pub fn Pending.is_whole(self) -> Bool {
+  claim result == has_every_parent(@spans.keys())
+
+  @awaited.is_empty()
+}
 
 // Returns when the trace has to be decided if nothing more arrives, and why.
 pub fn Pending.deadline(self, settings: Settings) -> (Moment, Ending) {
+  claim every now: Moment {
+    if result.0 <= now { @is_due(result.1, now, settings) } else { @may_wait(now, settings) }
+  }
+
   if @bytes > settings.max_trace_bytes { return (at_once, :too_large) }
 
   quiet_at = @last_seen + if @is_whole() { settings.quiet_after } else { settings.give_up_after }
@@ -73,4 +91,30 @@ pub fn Pending.into_spans(take self) -> List<Span> {
   claim result.all_distinct(span => span)
 
   (take @spans).into_list()
+}
+
+pub spec fn has_every_parent(spans: [Span]) -> Bool {
+  every span in spans {
+    span.parent_id is none or any other in spans { span.parent_id == other.id }
+  }
+}
+
+// The trace has to be decided now for this reason, however much memory is free.
+pub spec fn Pending.is_due(self, ending: Ending, now: Moment, settings: Settings) -> Bool {
+  silence = if has_every_parent(@spans.keys()) {
+    settings.quiet_after
+  } else {
+    settings.give_up_after
+  }
+
+  match ending {
+    :quiet => @last_seen + silence <= now
+    :too_old => @first_seen + settings.max_age <= now
+    :too_large => @bytes > settings.max_trace_bytes
+    :memory_pressure | :flushed => false
+  }
+}
+
+pub spec fn Pending.may_wait(self, now: Moment, settings: Settings) -> Bool {
+  every ending: Ending { not @is_due(ending, now, settings) }
 }
