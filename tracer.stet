@@ -110,7 +110,12 @@ export fn Assembler.push(edit self, batch: [Span], now: Moment) -> Output {
   claim every node in result.late { before.has_shifted(node) }
 
   // No trace is left waiting once it's quiet, too old or too large.
-  claim @buffer.may_all_wait(now, @settings)
+  claim @buffer.may_all_wait(now, @settings) and @buffer.notes_arrivals(before.buffer, batch, now)
+
+  // None is decided sooner, unless memory is short and it's the next that's due.
+  claim before Buffer.close(waiting, id, ending, _) {
+    waiting.must_close(id, ending, now, old @settings)
+  }
 
   // A decision is only forgotten to make room, and the oldest goes first.
   claim @forgets_only_for_room(before, batch, result.kept)
@@ -151,7 +156,7 @@ fn Assembler.admit(edit self, batch: [Span], now: Moment) -> List<Node> {
   spec before = old self
 
   claim identical(@decisions, before.decisions) and @settings == before.settings
-  claim identical(@shapes, before.shapes)
+  claim identical(@shapes, before.shapes) and @buffer.notes_arrivals(before.buffer, batch, now)
   claim every id: TraceId { @buffer.traces.has(id) == before.is_open(id, batch) }
   claim every span: Span { @buffer.holds(span) == before.is_in_time(span, batch) }
   claim result.map(node => node.span)
@@ -159,7 +164,14 @@ fn Assembler.admit(edit self, batch: [Span], now: Moment) -> List<Node> {
   claim every node in result { node.keeps_duration() and before.has_shifted(node) }
 
   var late = List<Node>()
-  for span in batch {
+  for at, span in batch {
+    invariant @buffer.notes_arrivals(before.buffer, batch[..at], now)
+    invariant every other: Span {
+      @buffer.holds(other) == before.is_in_time(other, batch[..at])
+    }
+
+    invariant every id: TraceId { @buffer.traces.has(id) == before.is_open(id, batch[..at]) }
+
     match @decisions.by_trace.get(span.trace_id) {
       none => if not @buffer.add(span, now, @settings) { @counts.spans_repeated += 1 }
       some(:kept(shifts)) => late.push(Node.of(span, shifts))
@@ -187,6 +199,7 @@ fn Assembler.decide_due(edit self, now: Moment?) -> List<Trace> {
   claim @has_compared_shapes(before, result)
   claim remembers(@decisions.ledger(), before.decisions, result)
   claim @forgets_only_for_room(before, [], result)
+  claim @buffer.keeps_times_of(before.buffer)
   claim if now is some(time) { @buffer.may_all_wait(time, @settings) }
   claim if now is none { @buffer.traces.is_empty() } else { @buffer.bytes <= @settings.max_bytes }
   claim @decisions.bytes <= @settings.max_decision_bytes and @settings == before.settings
@@ -197,7 +210,7 @@ fn Assembler.decide_due(edit self, now: Moment?) -> List<Trace> {
     invariant @has_settled(before, kept) and remembers(@decisions.ledger(), before.decisions, kept)
     invariant @has_let_go_of(kept) and @has_compared_shapes(before, kept)
     invariant @has_made(@decisions.ledger(), before, [], kept)
-    invariant every other, _ in @buffer.traces { before.buffer.traces.has(other) }
+    invariant @buffer.keeps_times_of(before.buffer)
 
     invariant every span: Span {
       @buffer.holds(span) == (@buffer.traces.has(span.trace_id) and before.buffer.holds(span))
@@ -253,6 +266,7 @@ fn Assembler.decide(edit self, id: TraceId, ending: Ending) -> Trace? {
     }
   }
 
+  claim @buffer.keeps_times_of(before.buffer)
   claim before.shapes.all.is_prefix_of(@shapes.all)
   claim if result is some(trace) {
     trace.is_judged_by(@shapes.all, before.shapes.all.size, @settings)

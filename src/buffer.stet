@@ -45,6 +45,7 @@ pub fn Buffer.add(edit self, take span: Span, now: Moment, settings: Settings) -
   }
 
   claim if (old self).has_deadlines(settings) { @has_deadlines(settings) }
+  claim @notes_arrivals(old self, [old span], now)
 
   id = span.trace_id
   is_first = not @traces.has(id)
@@ -68,6 +69,9 @@ pub fn Buffer.add(edit self, take span: Span, now: Moment, settings: Settings) -
 pub fn Buffer.next_due(self, now: Moment, settings: Settings) -> (TraceId, Ending)? {
   claim if result is some((id, _)) { @traces.has(id) } else { @bytes <= settings.max_bytes }
   claim if result is none and @has_deadlines(settings) { @may_all_wait(now, settings) }
+  claim if result is some((id, ending)) and @has_deadlines(settings) {
+    @must_close(id, ending, now, settings)
+  }
 
   id = try @soonest()
   (due, ending) = @traces[id].deadline(settings)
@@ -105,6 +109,8 @@ pub fn Buffer.close(edit self, id: TraceId, ending: Ending, settings: Settings) 
   claim every other: TraceId {
     @traces.has(other) == (other != id and (old @traces).has(other))
   }
+
+  claim @keeps_times_of(old self)
 
   claim if (old self).has_deadlines(settings) { @has_deadlines(settings) }
 
@@ -145,4 +151,42 @@ pub spec fn Buffer.may_all_wait(self, now: Moment, settings: Settings) -> Bool {
   opaque
 
   every _, trace in @traces { trace.may_wait(now, settings) }
+}
+
+// A trace's age runs from its first span's arrival, and its silence from its last new span's.
+pub spec fn Buffer.notes_arrivals(self, earlier: Buffer, batch: [Span], now: Moment) -> Bool {
+  every id, trace in @traces {
+    if earlier.traces.get(id) is some(was) {
+      has_news = any span in batch { span.trace_id == id and not earlier.holds(span) }
+      trace.first_seen == was.first_seen
+        and trace.last_seen == if has_news { max(was.last_seen, now) } else { was.last_seen }
+    } else {
+      trace.first_seen == now and trace.last_seen == now
+    }
+  }
+}
+
+pub spec fn Buffer.keeps_times_of(self, earlier: Buffer) -> Bool {
+  every id, trace in @traces {
+    earlier.traces.get(id) is some(was)
+      and trace.first_seen == was.first_seen
+      and trace.last_seen == was.last_seen
+  }
+}
+
+// The trace has to be decided now, and the ending says why.
+pub spec fn Buffer.must_close(
+  self,
+  id: TraceId,
+  ending: Ending,
+  now: Moment,
+  settings: Settings,
+) -> Bool {
+  opaque
+
+  if ending == :memory_pressure {
+    return @bytes > settings.max_bytes and @is_soonest(id, settings)
+  }
+
+  @traces.get(id) is some(trace) and trace.is_due(ending, now, settings)
 }
