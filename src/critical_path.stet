@@ -1,8 +1,10 @@
 // Finds the chain of calls that determined how long a request took.
 
+part walk
+
 import ./node { Node }
 import ./span { UnixNanos }
-import ./visit { Call, Visit }
+import ./visit { Call, Visit, is_nearest }
 
 // A stretch of time in which the request was waiting for this node's own work.
 pub data Segment { node: Size, start: UnixNanos, end: UnixNanos }
@@ -13,6 +15,8 @@ pub data Segment { node: Size, start: UnixNanos, end: UnixNanos }
 pub fn critical_path(nodes: [Node], root: Size) -> List<Segment> {
   claim tiles(result, nodes[root].start, nodes[root].end)
   claim every segment in result { is_during(segment, nodes) }
+  claim follows_the_rule(result, nodes, root)
+  claim has_no_async_work(result, nodes, root)
 
   var path = List<Segment>(), reached = nodes[root].end
   if reached <= nodes[root].start { return path }
@@ -21,7 +25,11 @@ pub fn critical_path(nodes: [Node], root: Size) -> List<Segment> {
   var visits: List<Visit> = [
     Visit.of(nodes, Call { node: root, start: nodes[root].start, end: reached }),
   ]
+  spec var walk = Walk { places: [first_place(nodes, root)] }
   while visits.pop() is some(top) {
+    invariant walk.leads_to(place_of(visits, reached, path), nodes, root)
+    invariant every segment in path { is_waited_for(segment.node, nodes, root) }
+    invariant every open in visits { is_waited_for(open.caller.node, nodes, root) }
     invariant tiles_backward(path, reached, nodes[root].end)
     invariant every segment in path { is_during(segment, nodes) }
     invariant (if visits.is_empty() { reached } else { visits[0].caller.start })
@@ -36,7 +44,8 @@ pub fn critical_path(nodes: [Node], root: Size) -> List<Segment> {
 
     caller = top.caller
     var current = top
-    if current.next_call(nodes, reached) is some(call) {
+    choice = current.next_call(nodes, reached)
+    if choice is some(call) {
       if call.end < reached {
         path.push(Segment { node: caller.node, start: call.end, end: reached })
         reached = call.end
@@ -48,9 +57,14 @@ pub fn critical_path(nodes: [Node], root: Size) -> List<Segment> {
       path.push(Segment { node: caller.node, start: caller.start, end: reached })
       reached = caller.start
     }
+
+    proof one_more_step(walk, choice, place_of(visits, reached, path), nodes, root)
+    spec walk = Walk { places: walk.places + [place_of(visits, reached, path)] }
   }
 
+  spec end = place_of(visits, reached, path)
   path.reverse()
+  proof walk_is_over(walk, end, path, nodes, root)
   path
 }
 

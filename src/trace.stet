@@ -2,7 +2,9 @@
 
 import ./buffer { Closed }
 import ./clocks { Shifts }
-import ./critical_path { Segment, critical_path, is_during, tiles }
+import ./critical_path {
+  Segment, critical_path, follows_the_rule, has_no_async_work, is_during, tiles,
+}
 import ./node { Node }
 import ./pending { Ending }
 import ./policy { Reasons }
@@ -69,7 +71,8 @@ pub fn Trace.assemble(
 }
 
 // No span's duration has changed, each node is found once below the roots, and the critical path
-// covers exactly the first root's time, with spans that were running.
+// covers exactly the first root's time, with spans that were running, awaited and chosen by the
+// rule.
 pub spec fn Trace.is_sound(self) -> Bool {
   opaque
 
@@ -78,6 +81,8 @@ pub spec fn Trace.is_sound(self) -> Bool {
     and @roots.size > 0
     and @roots[0] < @nodes.size
     and tiles(@critical_path, @nodes[@roots[0]].start, @nodes[@roots[0]].end)
+    and follows_the_rule(@critical_path, @nodes, @roots[0])
+    and has_no_async_work(@critical_path, @nodes, @roots[0])
     and every segment in @critical_path { is_during(segment, @nodes) }
 }
 

@@ -35,15 +35,7 @@ pub fn Visit.next_call(edit self, nodes: [Node], moment: UnixNanos) -> Call? {
   proved require @is_ready(nodes, moment) and @caller.start <= moment
 
   claim @caller == old @caller and @is_ready(nodes, moment)
-  claim if result is some(call) { is_awaited(call, @caller, nodes) and call.start < moment }
-
-  // Neither a call nor the caller's start is passed over for something further from the moment.
-  claim if result is some(call) { is_nearer(call.end, @caller.start, moment) }
-  claim every other: Call {
-    if is_awaited(other, @caller, nodes) and other.start < moment {
-      not is_nearer(other.end, result?.end else @caller.start, moment)
-    }
-  }
+  claim is_nearest(result, @caller, nodes, moment)
 
   @rewind(moment)
   before = @ended_before.last()
@@ -82,6 +74,21 @@ pub spec fn Visit.is_ready(self, nodes: [Node], moment: Int) -> Bool {
     })
     and every call: Call {
       if is_awaited(call, @caller, nodes) and call.start < moment { @holds(call) }
+    }
+}
+
+// The choice is an awaited call that had begun, or none for the caller's start. Neither a call nor
+// that start is passed over for something further from the moment.
+pub spec fn is_nearest(choice: Call?, caller: Call, nodes: [Node], moment: Int) -> Bool {
+  (if choice is some(call) {
+    is_awaited(call, caller, nodes)
+      and call.start < moment
+      and is_nearer(call.end, caller.start, moment)
+  })
+    and every other: Call {
+      if is_awaited(other, caller, nodes) and other.start < moment {
+        not is_nearer(other.end, choice?.end else caller.start, moment)
+      }
     }
 }
 

@@ -77,3 +77,14 @@ test "a call that outlives its caller is measured from where it was cut" {
   expect path_of([web(100), timed(2, "db", 10, 500), timed(3, "retry", 90, 600)])
     == "web 0-10, db 10-90, retry 90-100"
 }
+
+test "what async work waited for is off the path too" {
+  mail = Span { ..timed(2, "mail", 10, 90), is_async: true }
+  expect path_of([web(100), mail, timed(3, "smtp", 20, 80, parent: 2)]) == "web 0-100"
+}
+
+test "a first root has a path even if it's async itself" {
+  mail = Span { ..timed(2, "mail", 10, 90, parent: 0), is_async: true }
+  expect path_of([mail, timed(3, "smtp", 20, 80, parent: 2)])
+    == "mail 10-20, smtp 20-80, mail 80-90"
+}
