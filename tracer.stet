@@ -91,6 +91,7 @@ export fn Assembler.push(edit self, batch: [Span], now: Moment) -> Output {
     }
   }
 
+  // It comes out once, and only for a reason that's true.
   claim @has_let_go_of(result.kept)
   claim every trace in result.kept { trace.has_true_reasons(@settings) }
   claim @has_compared_shapes(before, result.kept)
@@ -206,7 +207,7 @@ fn Assembler.decide_due(edit self, now: Moment?) -> List<Trace> {
 
   var kept = List<Trace>()
   while @next_due(now) is some((id, ending)) {
-    // Both claims hold after each trace, since a decision touches no other trace.
+    // The claims hold after each trace, since a decision touches no other trace.
     invariant @has_settled(before, kept) and remembers(@decisions.ledger(), before.decisions, kept)
     invariant @has_let_go_of(kept) and @has_compared_shapes(before, kept)
     invariant @has_made(@decisions.ledger(), before, [], kept)

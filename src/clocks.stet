@@ -34,8 +34,6 @@ pub fn Shifts.of(spans: [Span], tree: Tree) -> Shifts {
 
   var by_clock = Map<Text, i128>()
   for name, clock in names {
-    invariant every other, _ in by_clock { has_clock(spans, other) }
-
     if shifts[clock] != 0 { by_clock[name] = shifts[clock] }
   }
 

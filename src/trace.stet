@@ -47,19 +47,11 @@ pub fn Trace.assemble(
   for span in take spans { nodes.push(Node.of(span, shifts)) }
 
   for at, children in take tree.children {
-    invariant nodes.size == (old tree).children.size and nodes.size == (old closed).spans.size
-    invariant every i, node in nodes {
-      node.span == (old closed).spans[i] and node.keeps_duration() and node.is_shifted_by(shifts)
-    }
-
-    invariant every i in 0..at { is_permutation(nodes[i].children, (old tree).children[i]) }
-
     var earliest_first = children
     earliest_first.sort_by(child => nodes[child].start)
     nodes[at].children = earliest_first
   }
 
-  prove nodes.map(node => node.span) == (old closed).spans
   proof order_is_ignored(
     (old closed).spans,
     (old tree).roots,

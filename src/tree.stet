@@ -21,7 +21,6 @@ pub fn Tree.of(spans: [Span]) -> Tree {
 
   var roots = List<Size>(), children = List.filled(spans.size, List<Size>())
   for at, parent in parents {
-    invariant children.size == spans.size and lists_below(roots, none, parents, at)
     invariant every above in 0..spans.size { lists_below(children[above], above, parents, at) }
 
     if parent is some(above) { children[above].push(at) } else { roots.push(at) }
@@ -47,11 +46,7 @@ fn find_parents(spans: [Span]) -> List<Size?> {
 
   var positions = Map<SpanId, Size>()
   positions.reserve(spans.size)
-  for at, span in reverse spans {
-    invariant every id, position in positions { position < spans.size and spans[position].id == id }
-
-    positions[span.id] = at
-  }
+  for at, span in reverse spans { positions[span.id] = at }
 
   spans.map(span => positions.get(try span.parent_id))
 }
@@ -62,11 +57,11 @@ fn break_cycles(edit parents: [Size?]) {
   claim has_no_cycle(parents)
 
   var climbed_from: List<Size?> = List.filled(parents.size, none)
+
+  // How many spans were left when each was reached, which falls along a climb.
   spec var unclimbed = range_list(0, parents.size)
   for first in 0..parents.size {
-    invariant climbed_from.size == parents.size and unclimbed.size == parents.size
-    invariant every i in 0..parents.size { parents[i] is none or parents[i] == (old parents)[i] }
-    invariant every i in 0..first { climbed_from[i] is not none }
+    // Every finished climb leads to a root.
     invariant every i in 0..parents.size {
       if climbed_from[i] is some(climb) {
         climb < first and leads_up(i, parents, climbed_from, unclimbed)
@@ -78,7 +73,6 @@ fn break_cycles(edit parents: [Size?]) {
       invariant climbed_from.size == parents.size
         and unclimbed.size == parents.size
         and 0 <= at < parents.size
-      invariant every i in 0..parents.size { parents[i] is none or parents[i] == (old parents)[i] }
       invariant every i in 0..first { climbed_from[i] is not none }
       invariant at == first or climbed_from[first] is not none
       invariant every i in 0..parents.size {

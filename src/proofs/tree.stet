@@ -82,10 +82,7 @@ proof fn is_visited(
 
   claim visited.has(at)
 
-  prove leads_up(at, parents, climbed_from, unclimbed)
-
   if parents[at] is some(above) and parents[above] is not none {
-    prove leads_up(above, parents, climbed_from, unclimbed)
     is_visited(above, visited, parents, climbed_from, unclimbed)
   }
 }
@@ -98,11 +95,6 @@ proof fn links_make_a_tree(spans: [Span], parents: [Size?], roots: [Size], child
   }
 
   claim is_tree_of(spans, roots, children)
-
-  prove lists_none_twice(roots, children)
-  prove every visited: List<Size> {
-    if is_full_walk(visited, roots, children) { follows_links(visited, parents) }
-  }
 }
 
 // A tree is still one after each span's children are sorted.
@@ -113,16 +105,5 @@ pub proof fn order_is_ignored(spans: [Span], roots: [Size], a: [List<Size>], b: 
   claim is_tree_of(spans, roots, b)
 
   prove lists_none_twice(roots, a)
-  prove every i in 0..a.size { b[i].all_distinct(child => child) } by {
-    permutation_distinct(b[i], a[i], child => child)
-  }
-
-  prove every i in 0..a.size {
-    every child: Size { a[i].has(child) == b[i].has(child) }
-  }
-
-  prove lists_none_twice(roots, b)
-  prove every visited: List<Size> {
-    if is_full_walk(visited, roots, b) { is_full_walk(visited, roots, a) }
-  }
+  prove every i in 0..a.size { b[i].all_distinct(child => child) }
 }
