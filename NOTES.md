@@ -1,6 +1,7 @@
 # Notes
 
 ## Open questions about the spec
+- **Should MaxBytes also cover freed memory that the allocator keeps?** Rule 7 is taken to be about what the waiting spans hold, so the process can be well over it (README.md, Memory). Calling the library without a heap gives freed blocks straight back to malloc, but was 15 to 30% slower, and would leak an Assembler whose call failed.
 - **Does a call that took no time compete for the critical path?** It could never be charged anything, and could push off a call that did take time. So a call with no time left once it's cut to fit its caller is ignored, even if it ended nearest.
 
 ## Rules that must always hold
@@ -20,7 +21,7 @@
 - No span is refused, whatever its times or parent. The Go package replaces bad UTF-8 in names, and reads a parent of 0 as none.
 - An exact repeat of a waiting span is ignored. A repeat that comes late is passed on like any late span, so storage should tolerate it.
 - Different spans with one id are all kept, and the earliest gets the children. A cycle of parents is cut at one span, which becomes a root.
-- The first root is the longest span that names no parent, or else the longest piece. The critical path, the slow limit and the reference clock are all that root's.
+- The first root is the longest span that names no parent, or else the longest piece. The critical path, the slow limit and the reference clock are all that root's, even if it's async.
 - A trace that was cut short while it lacked a parent isn't judged or counted by shape. After a start, the first few traces of every shape are unusual.
 - Skew is worked out for each trace by itself. All of a host's spans move together, and no clock moves if every call already fits in its caller.
 - A clock that has to move goes toward the middle of where its calls fit, but by at most twice its miss, unless other clocks' calls need more.

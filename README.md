@@ -62,10 +62,17 @@ hosts/go/types.go describes what goes in and comes out. Goroutines may share an 
 
 A *shape* is the tree of services and operations, whatever the order of the calls. Repeats of a call count as 1, 2 to 9, 10 to 99, 100 to 999 or more. So keep ids out of operations' names, or every trace will be unusual.
 
-Sizes are estimates of the worst case: 600 bytes a span, and its texts and payload as the allocator may round them up. A call can briefly add its own batch and output.
+## Memory
+Sizes are estimates of the worst case: 1,280 bytes a trace, 600 a span, and its texts and payload as the allocator may round them up. With MaxBytes full of the benchmark's requests, they really took 0.6 times that setting.
+
+**The limits don't cap the process,** so leave room for these:
+- A whole batch goes in before anything is decided, and the output is built besides. The allocator may keep that memory for reuse, so keep batches small next to MaxBytes.
+- It also keeps freed blocks of up to 1 KB by their size. When payloads slowly grew from 0 to 3 KB, it came to hold about 3 times MaxBytes.
+- The table of decisions only shrinks after a burst. When dropped traces gave way to kept ones, decisions came to hold about 1.6 times MaxDecisionBytes.
+- The last ShapeWindow shapes count toward neither limit.
 
 ## The critical path
-The path is found by walking back from the root's end, by the corrected times. Async work is never on it.
+The path is found by walking back from the root's end, by the corrected times. Async work below the root is never on it.
 - Calls are cut to fit their caller, and the one that ended last is on the path.
 - The path has then reached that call's start. Of the caller's awaited calls that began before that moment, it takes the one that ended nearest to it, before or after.
 - If that one ended after the moment, it's on the path up to the moment, and its own calls are cut to fit. The walk goes on from its start. The span's own times don't change.
@@ -77,24 +84,40 @@ So if web calls db from 10 to 1510 ms, and then cache from 1509 by a clock that'
 **Times alone can't always tell calls in a row from calls side by side.** A call that ran alongside the next one is put on the path if its end happens to be the nearest. And a call that the next one did wait for is left off if some other end, or the caller's start, is nearer.
 
 ## What's proved
-These hold for every call of `push` and `flush` that returns:
-- If an error arrives before its trace is decided, that trace is kept, whatever the limits on memory. So is a trace whose id is in the sample.
-- A kept trace has all the spans that arrived before its decision, unchanged, and no others.
-- While a decision is remembered, it says what was done with the trace and never changes. The trace's late spans are all returned if it was kept, and none are if it wasn't.
+These hold for every call of `push` and `flush` that returns. The claims are in tracer.stet.
+
+**Which traces are kept**
+- If an error arrives before its trace is decided, that trace is kept, whatever the limits on memory. So is a trace whose id is in the sample, or that has a span which reaches SlowAfter and every one of SlowLimits.
+- A trace with no reason is dropped. A kept one is called failed, slow or sampled exactly if it is.
+- A kept trace is called unusual exactly if too few of the shapes that were recorded just before its own were the same. One that was cut short while it lacked a parent never is.
+- The sample depends only on the id and the rate, and a higher rate includes a lower one's sample.
+
+**What a kept trace has**
+- It has all the spans that arrived before its decision, once each and unchanged, and no others. It comes out once, and stops waiting.
+- A walk down from its roots finds each node exactly once, and finds a child only below a span whose id it names.
 - Clock correction changes no span's duration, even a late one's.
-- The critical path covers the root's time with no gap or overlap, and charges a span only for time when it was running.
+- The critical path covers the root's time with no gap or overlap, and charges a span only for time when it was running. Below the root, it charges nothing to async work or to what that called.
+- The whole path comes from one walk by the rule above. Each step chooses an awaited call that had begun, or the caller's start, and never passes over one that ended nearer to the moment reached, or as near and earlier. That's by the cut times, and among the calls that still take some time.
+
+**When a trace is decided**
+- After a push, no trace is waiting that's quiet, too old or too large. Its age runs from its first span's arrival, and its silence from its last new span's.
+- A push decides no other trace, except while the estimate is over MaxBytes, and then it takes the one that's due soonest.
 - After a push, the estimated sizes of the waiting spans and of the decisions are within their limits. After a flush, nothing is waiting.
 
-It's also proved that the sample depends only on the id and the rate, and that a higher rate includes a lower one's sample.
-
-Each step of the critical path's walk is proved to choose an awaited call that had begun, or the caller's start, and never to pass over one that ended nearer to the moment reached, or as near and earlier. That's by the cut times, and among the calls that still take some time.
+**Late spans**
+- Every decision is remembered until the estimate has no room for it, and an earlier call's are forgotten before a later one's. If a kept trace's decision is forgotten by the call that made it, the claim allows for a shift for each of its hosts.
+- While a decision is remembered, it says what was done with the trace and never changes. The trace's late spans are all returned if it was kept, and none are if it wasn't. A late span is returned once for each time that it's pushed.
+- A late span gets the shift that its host had in the kept trace, unless that would overflow. If its host wasn't in the trace, it isn't moved.
 
 ## What's only tested
-- When a trace is decided, and that a repeated span comes out once. These are compared with a plain model.
-- That decisions are forgotten oldest first, and only when they have to be.
-- Linking spans into a tree, and estimating skew.
-- Which of the calls that end together is on the critical path, and that the path is made of the calls that were chosen. Whole paths are compared with a plain model.
-- What counts as slow or unusual, the sample's size, and the stats.
+- That the estimates cover real memory, as glibc counts it. hosts/go/memory_test.go does so for steady traffic of many sizes. test/live_memory.c does so for bursts and changing traffic, and leaves out the freed blocks that the allocator keeps. Both are skipped without glibc 2.33 or later.
+- That a trace is kept if it's only unusual, or reaches only its own root's slow limit.
+- Which trees have the same shape, and that the right traces' shapes are recorded, kept or not.
+- That a span is a root only if its parent is missing or a cycle was cut there, which root is first, and the order of children.
+- Estimating skew. The proofs hold for any shifts.
+- Which of the calls that end together is on the critical path. Whole paths are compared with a plain model.
+- A kept trace's Ending and IsWhole, which are compared with a plain model too.
+- The sample's size, and the stats.
 - The Go package and the collector, including several goroutines at once and traces of 100,000 spans.
 
-Indexes and sums are checked at run time. If a bug failed one of those checks, or the library ran out of memory, the call would return an error and that Assembler's waiting traces would be lost.
+It isn't proved that a call returns. Indexes and sums are checked at run time. If a bug failed one of those checks, or the library ran out of memory, the call would return an error and that Assembler's waiting traces would be lost.
