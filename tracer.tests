@@ -109,6 +109,16 @@ test "the first few traces of each shape are kept" {
   expect assembler.push_at(5).kept.map(trace => trace.id.low) == [1, 2, 3, 6]
 }
 
+test "a request that calls the usual services the other way round is unusual" {
+  var assembler = Assembler.new(Settings { ..strict, unusual_below: 1 })
+  for at, (outer, inner) in [("cart", "bank"), ("cart", "bank"), ("bank", "cart")] {
+    spans = [call(1, 0), call(2, 1, service: outer), call(3, 2, service: inner)]
+    _ = assembler.push_at(0, spans.map(span => in_trace(u64(at), span)))
+  }
+
+  expect assembler.flush().map(trace => trace.id.low) == [0, 2]
+}
+
 type Window = Int where 0 <= it <= 6
 
 // The claims don't say that a dropped trace's shape is counted, or that a piece's isn't.
