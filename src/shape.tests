@@ -1,3 +1,4 @@
+import random
 import ./samples { Call, call, request }
 
 fn shape(spans: List<Span>) -> Shape { shape_of(spans, Tree.of(spans)) }
@@ -34,6 +35,32 @@ test "who called whom changes a shape" {
   ]
 
   expect Set.of(shapes).size == shapes.size
+}
+
+// Writes out the shape of a span's calls as README.md defines it, for fewer than ten repeats.
+fn written_out(spans: [Span], caller: u64?) -> Text {
+  calls = spans
+    .filter(span => span.parent_id == caller)
+    .map(span => "{span.service} {span.operation} ({written_out(spans, span.id)})")
+
+  Set.of(calls).map(it => "{min(calls.count(other => other == it), 2)} {it}").sorted().join(", ")
+}
+
+test "two traces have the same shape exactly if they're written out the same" (seed: u64) {
+  (names, lost_parent) = (["a", "b"], u64(99))
+  var rng = random.new(seed), shapes = Map<Text, Shape>(), texts = Map<Shape, Text>()
+  for _ in 0..200 {
+    var spans = List<Span>()
+    for id in 1..=1 + rng.below(6) {
+      parent = if rng.below(8) == 0 { lost_parent } else { u64(rng.below(id)) }
+      made = call(u64(id), parent, service: names[rng.below(2)])
+      spans.push(Span { ..made, operation: names[rng.below(2)] })
+    }
+
+    text = "{written_out(spans, none)}; {written_out(spans, lost_parent)}"
+    expect shapes.get_or_insert(text, shape(spans)) == shape(spans)
+    expect texts.get_or_insert(shape(spans), text) == text
+  }
 }
 
 test "repeated calls count by their order of magnitude" {
