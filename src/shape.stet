@@ -1,6 +1,5 @@
 // Sums up who called whom in a trace, and counts how often each shape has been seen lately.
 
-import splitmix
 import xxh
 import ./span { Span }
 import ./tree { Tree }
@@ -31,12 +30,15 @@ fn combine(own: Shape, edit below: [Shape]) -> Shape {
   var shape = own, first = 0
   for at, child in below {
     if below.get(at + 1) == child { continue }
-    shape = splitmix.mix(splitmix.mix(shape ^ child) +% magnitude(at + 1 - first))
+    shape = extended(extended(shape, child), magnitude(at + 1 - first))
     first = at + 1
   }
 
   shape
 }
+
+// An xor or a sum of the two wouldn't tell a caller from its callee.
+fn extended(shape: Shape, part: u64) -> Shape { xxh.xxh64(part.le_bytes(), shape) }
 
 // Repeats are counted roughly, so a retry or a query in a loop stands out, and a longer page
 // doesn't.
