@@ -74,6 +74,26 @@ test "two services that call a third are made to agree on its clock" {
   expect times[0] == (1000, 1100) and times[1] == times[3] and times[2] == times[4]
 }
 
+test "a right clock isn't dragged along by a guess at a wrong one" {
+  // Only the bank's clock is wrong, by 3000.
+  (cart, charge) = (call(2, 1, 1020, 1100, "cart"), call(3, 2, 4030, 4090, "bank"))
+  calls: List<Span> = each(
+    // The bank calls the cart.
+    [call(3, 1, 4010, 4110, "bank"), Span { ..cart, parent_id: 3 }],
+    // The root and the cart both call the bank.
+    [call(4, 1, 4002, 4008, "bank"), charge, cart],
+    // The cart calls the bank, which also has a span whose parent is missing.
+    [call(4, 9, 4200, 4210, "bank"), charge, cart],
+  )
+
+  expect corrected([call(1, 0, 1000, 2000)] + calls).last() == (1020, 1100)
+}
+
+test "a clock whose calls contradict each other stays, if moving it would make no more of them fit" {
+  spans = [call(1, 0, 1000, 1100), call(2, 1, 1040, 1050, "cart"), call(3, 1, 5000, 5010, "cart")]
+  expect corrected(spans)[1] == (1040, 1050)
+}
+
 test "a request that was timed by true clocks is left alone" (calls: List<Call>) {
   spans = request(calls)
   expect Shifts.of(spans, Tree.of(spans)).by_clock.is_empty()
