@@ -1,4 +1,4 @@
-import ./samples { Call, Tangle, call, request, tangled }
+import ./samples { Call, Service, Tangle, call, request, tangled }
 
 fn corrected(spans: List<Span>) -> List<(Int, Int)> {
   shifts = Shifts.of(spans, Tree.of(spans))
@@ -113,6 +113,26 @@ test "whatever the skew, each call ends up inside its caller" (calls: List<Call>
     parent = times[Int(span.parent_id else continue) - 1]
     expect times[at].0 >= parent.0
     expect span.is_async or times[at].1 <= parent.1
+  }
+}
+
+test "however many clocks are plainly wrong, the right ones are left alone" (
+  calls: List<Call>,
+  wrong: List<Service>,
+  is_ahead: Bool,
+) {
+  // Async work may start at any later time, so it can't show that a clock is ahead.
+  truth = request(calls.map(it => Call { ..it, is_async: it.is_async and not is_ahead }))
+  var spans = copy truth
+  for edit span in spans {
+    service = wrong.first_where(it => it != :api and it.name == span.service) else continue
+    skew = Int(service) * if is_ahead { 100_000 } else { -100_000 }
+    span.start += skew
+    span.end += skew
+  }
+
+  for at, times in corrected(spans) {
+    if spans[at] == truth[at] { expect times == (truth[at].start, truth[at].end) }
   }
 }
 
