@@ -24,8 +24,8 @@
 - The first root is the longest span that names no parent, or else the longest piece. The critical path, the slow limit and the reference clock are all that root's, even if it's async.
 - A trace that was cut short while it lacked a parent isn't judged or counted by shape. After a start, the first few traces of every shape are unusual.
 - Skew is worked out for each trace by itself. All of a host's spans move together, and no clock moves if every call already fits in its caller.
-- A clock that has to move goes toward the middle of where its calls fit, but by at most twice its miss, unless other clocks' calls need more.
+- Clocks are taken from the root down, and each stays still if moving others can make every call fit. The rest then go toward the middle of where they fit, but by at most twice their miss.
 - Async work only has to start after its parent starts. A call that's longer than its caller, or that succeeded under a caller that failed, only has to start inside it.
 - A span whose start isn't positive, or that ends before it starts, is no evidence of skew. A span whose shift or corrected times would overflow isn't moved.
-- If a trace's calls contradict each other, or need over 64 rounds to settle, each clock gets a best guess and some calls may still stick out.
+- If a trace's calls contradict each other, or its thousands of clocks would take too long to place, each clock gets a best guess. Some calls may then stick out, and a right clock may move.
 - A late span gets the shift that its host had in the kept trace, or none if that host wasn't in it.

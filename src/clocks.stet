@@ -2,21 +2,14 @@
 //
 // All the spans of one clock move together, so their order and spacing stay as they were measured.
 
+import ./fit { Gap, Range, fit }
 import ./span { Span, UnixNanos }
 import ./tree { Tree }
-
-// Settling takes at most a round for each clock. The limit keeps a trace with thousands of
-// contradictory clocks from taking quadratic time.
-const max_rounds = 64
 
 // The nanoseconds to add to each clock's times. A clock that needs no correction is left out.
 pub data Shifts { by_clock: Map<Text, i128> = Map() }
 
 pub data Interval { start: UnixNanos, end: UnixNanos }
-
-// Says that clock `later` has to be shifted by at least `nanos` more than clock `earlier`.
-// Clocks are numbered from the top of the tree down, so the root's is 0.
-data Gap { earlier: Size, later: Size, nanos: i128 }
 
 pub fn Shifts.of(spans: [Span], tree: Tree) -> Shifts {
   claim result.are_for(spans)
@@ -29,8 +22,7 @@ pub fn Shifts.of(spans: [Span], tree: Tree) -> Shifts {
   }
 
   gaps = find_gaps(spans, tree, clock_of)
-  estimates = estimate(gaps, names.size)
-  shifts = settle(estimates, gaps) else estimates
+  shifts = fit(gaps, names.size) else estimate(gaps, names.size)
 
   var by_clock = Map<Text, i128>()
   for name, clock in names {
@@ -83,7 +75,8 @@ fn last_time_inside(parent: Span, child: Span) -> UnixNanos? {
   if gave_up { child.start } else { child.end }
 }
 
-// Places each clock in turn, by its calls to and from the clocks that have been placed.
+// Guesses the shifts where no fit was found. It places each clock in turn, by its calls to and from
+// the clocks that have been placed.
 fn estimate(gaps: [Gap], clock_count: Size) -> List<i128> {
   var gaps_of = List.filled(clock_count, List<Gap>())
   for gap in gaps { gaps_of[max(gap.earlier, gap.later)].push(gap) }
@@ -107,61 +100,25 @@ fn estimate(gaps: [Gap], clock_count: Size) -> List<i128> {
 
 // Returns a shift that's at least each floor and at most each ceiling, if there is one.
 fn choose_shift(floors: [i128], ceilings: [i128]) -> i128 {
-  // Only async calls leave a clock free on one side.
-  low = floors.max() else return min(ceilings.min() else 0, 0)
-  high = ceilings.min() else return max(low, 0)
-  if low > high { return compromise(floors, ceilings) }
-
-  // The middle assumes that a call takes as long to go as to come back. But a clock that only
-  // just misses is probably only slightly off, so it moves by no more than twice the miss.
-  middle = (low + high) / 2
-  if low > 0 { min(middle, 2 * low) } else if high < 0 { max(middle, 2 * high) } else { 0 }
+  range = Range { low: floors.max(), high: ceilings.min() }
+  if range.is_empty() { compromise(floors, ceilings) } else { range.best() }
 }
 
 // Returns a shift for bounds that contradict each other, as they do if a clock was stepped.
 // It's a median, so one wild span can't outweigh the rest.
 fn compromise(floors: [i128], ceilings: [i128]) -> i128 {
   bounds = (floors + ceilings).sorted()
-  (low, high) = (bounds[floors.size - 1], bounds[floors.size])
-  if cost(low, floors, ceilings) <= cost(high, floors, ceilings) { low } else { high }
+  var choices: List<i128> = [bounds[floors.size - 1], bounds[floors.size]]
+
+  // The clock may be right, unless it's early for all of its calls or late for all of them.
+  if floors.any(floor => floor <= 0) and ceilings.any(ceiling => ceiling >= 0) { choices.push(0) }
+  choices.min_by(shift => cost(shift, floors, ceilings)) else panic("there are two medians")
 }
 
 // Returns how many bounds a shift breaks, and then how far it moves the clock.
 fn cost(shift: i128, floors: [i128], ceilings: [i128]) -> (Int, i128) {
   broken = floors.count(floor => shift < floor) + ceilings.count(ceiling => shift > ceiling)
   (broken, max(shift, -shift))
-}
-
-// An early estimate may leave no room for a later clock, as when two services call a third. This
-// moves clocks until every gap holds (Bellman-Ford), or returns none if the gaps contradict each
-// other. The root's clock stays still, so what raising the others can't mend, lowering them does.
-fn settle(estimates: [i128], gaps: [Gap]) -> List<i128>? {
-  var shifts = copy estimates
-  for is_raising in [true, false] {
-    for _ in 0..min(shifts.size, max_rounds) {
-      if not widen(edit shifts, gaps, is_raising) { break }
-    }
-  }
-
-  if gaps.all(gap => shortfall(shifts, gap) <= 0) { shifts } else { none }
-}
-
-// Widens each gap that's too narrow, and returns true if any clock moved.
-fn widen(edit shifts: [i128], gaps: [Gap], is_raising: Bool) -> Bool {
-  var has_moved = false
-  for gap in gaps {
-    missing = shortfall(shifts, gap)
-    clock = if is_raising { gap.later } else { gap.earlier }
-    if missing <= 0 or clock == 0 { continue }
-    shifts[clock] += if is_raising { missing } else { -missing }
-    has_moved = true
-  }
-
-  has_moved
-}
-
-fn shortfall(shifts: [i128], gap: Gap) -> i128 {
-  shifts[gap.earlier] + gap.nanos - shifts[gap.later]
 }
 
 // Only these spans' clocks have shifts.
