@@ -136,6 +136,28 @@ test "however many clocks are plainly wrong, the right ones are left alone" (
   }
 }
 
+const ms = 1_000_000
+
+fn in_ms(span: Span) -> Span { Span { ..span, start: span.start * ms, end: span.end * ms } }
+
+test "a call that rounding made longer than its caller still lines up with it" {
+  spans: List<Span> = [in_ms(call(1, 0, 1000, 2000)), in_ms(call(2, 1, 4000, 5001, "bank"))]
+  expect (corrected(spans)[1].0 - 1000 * ms).abs() <= ms
+}
+
+test "two calls that disagree by a millisecond don't stop another clock from being corrected" {
+  spans: List<Span> = [
+    call(1, 0, 1000, 2000),
+    call(2, 1, 1000, 1500, "stock"),
+    call(3, 1, 1500, 2001, "stock"),
+    Span { ..call(4, 1, 4015, 4200, "bank"), is_async: true },
+    call(5, 1, 1020, 1100, "cart"),
+    call(6, 5, 4030, 4090, "bank"),
+  ]
+
+  expect corrected(spans.map(in_ms))[4..] == [(1020 * ms, 1100 * ms), (1030 * ms, 1090 * ms)]
+}
+
 test "wild times keep their durations" (tangles: List<Tangle>) {
   spans = tangled(tangles)
   for at, (start, end) in corrected(spans) { expect i128(end) - start == spans[at].duration() }
