@@ -158,6 +158,39 @@ test "two calls that disagree by a millisecond don't stop another clock from bei
   expect corrected(spans.map(in_ms))[4..] == [(1020 * ms, 1100 * ms), (1030 * ms, 1090 * ms)]
 }
 
+type Rounding = exact | both_times | start_only | start_keeping_duration
+data Recorder { skew: i16, rounding: Rounding }
+
+// Returns what a clock records of a span from `request`, each of whose units is taken as 70 µs.
+fn Recorder.record(self, span: Span) -> Span {
+  (start, end) = ((span.start + @skew) * 70_000, (span.end + @skew) * 70_000)
+  (off_start, off_end) = match @rounding {
+    :exact => (0, 0)
+    :both_times => (start % ms, end % ms)
+    :start_only => (start % ms, 0)
+    :start_keeping_duration => (start % ms, start % ms)
+  }
+
+  Span { ..span, start: start - off_start, end: end - off_end }
+}
+
+test "whatever the skew and rounding, no call sticks out by over a millisecond" (
+  calls: List<Call>,
+  recorders: [Recorder; 4],
+) {
+  // Rounding matters most when calls only just fit.
+  spans = request(calls.map(it => Call { ..it, lead: it.lead % 8, lag: it.lag % 8 })).map(
+    span => recorders[Int(Service.from_name(span.service) else panic("a Service"))].record(span)
+  )
+
+  times = corrected(spans)
+  for at, span in spans {
+    parent = times[Int(span.parent_id else continue) - 1]
+    expect times[at].0 >= parent.0 - ms
+    expect span.is_async or times[at].1 <= parent.1 + ms
+  }
+}
+
 test "wild times keep their durations" (tangles: List<Tangle>) {
   spans = tangled(tangles)
   for at, (start, end) in corrected(spans) { expect i128(end) - start == spans[at].duration() }
