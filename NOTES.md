@@ -26,6 +26,7 @@
 - Skew is worked out for each trace by itself. All of a host's spans move together, and no clock moves if every call already fits in its caller.
 - Clocks are taken from the root down, and each stays still if moving others can make every call fit. The rest then go toward the middle of where they fit, but by at most twice their miss.
 - Async work only has to start after its parent starts. A call that's longer than its caller, or that succeeded under a caller that failed, only has to start inside it.
+- Times may be rounded. If the calls can't all fit exactly, each may stick out by 1 ms, or by the longest span's duration if that's less. Under a caller that succeeded, a call has to exceed it by more than twice that to count as longer.
 - A span whose start isn't positive, or that ends before it starts, is no evidence of skew. A span whose shift or corrected times would overflow isn't moved.
-- If a trace's calls contradict each other, or its thousands of clocks would take too long to place, each clock gets a best guess. Some calls may then stick out, and a right clock may move.
+- If a trace's calls contradict each other by more than rounding, or its thousands of clocks would take too long to place, each clock gets a best guess. Some calls may then stick out, and a right clock may move.
 - A late span gets the shift that its host had in the kept trace, or none if that host wasn't in it.

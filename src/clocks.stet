@@ -6,6 +6,9 @@ import ./fit { Gap, Range, fit }
 import ./span { Span, UnixNanos }
 import ./tree { Tree }
 
+// Some tracers record whole milliseconds, so a call may seem to stick out by this much.
+const max_rounding_nanos = 1_000_000
+
 // The nanoseconds to add to each clock's times. A clock that needs no correction is left out.
 pub data Shifts { by_clock: Map<Text, i128> = Map() }
 
@@ -21,8 +24,9 @@ pub fn Shifts.of(spans: [Span], tree: Tree) -> Shifts {
     clock_of[at] = names.get_or_insert(spans[at].clock(), names.size)
   }
 
-  gaps = find_gaps(spans, tree, clock_of)
-  shifts = fit(gaps, names.size) else estimate(gaps, names.size)
+  // Allowing for more rounding than any span lasted would hide all of a short trace's skew.
+  slack = min(spans.map(span => span.duration()).max() else 0, max_rounding_nanos)
+  shifts = solve(find_gaps(spans, tree, clock_of, slack), names.size, slack)
 
   var by_clock = Map<Text, i128>()
   for name, clock in names {
@@ -45,7 +49,7 @@ fn moved(span: Span, shift: i128) -> Interval? {
   Interval { start: try span.start.checked_add(nanos), end: try span.end.checked_add(nanos) }
 }
 
-fn find_gaps(spans: [Span], tree: Tree, clock_of: [Size]) -> List<Gap> {
+fn find_gaps(spans: [Span], tree: Tree, clock_of: [Size], slack: i128) -> List<Gap> {
   var gaps = List<Gap>()
   for above, parent in spans {
     for below in tree.children[above] {
@@ -54,7 +58,7 @@ fn find_gaps(spans: [Span], tree: Tree, clock_of: [Size]) -> List<Gap> {
       if caller == callee or not is_evidence(parent) or not is_evidence(child) { continue }
 
       gaps.push(Gap { earlier: caller, later: callee, nanos: i128(parent.start) - child.start })
-      if last_time_inside(parent, child) is some(time) {
+      if last_time_inside(parent, child, slack) is some(time) {
         gaps.push(Gap { earlier: callee, later: caller, nanos: i128(time) - parent.end })
       }
     }
@@ -67,12 +71,21 @@ fn find_gaps(spans: [Span], tree: Tree, clock_of: [Size]) -> List<Gap> {
 fn is_evidence(span: Span) -> Bool { 0 < span.start <= span.end }
 
 // Returns the last of the child's times that can't have come after the parent's end, if any.
-fn last_time_inside(parent: Span, child: Span) -> UnixNanos? {
+fn last_time_inside(parent: Span, child: Span, slack: i128) -> UnixNanos? {
   if child.is_async { return none }
 
-  // A caller that timed out leaves its callee running, and that isn't skew.
-  gave_up = child.duration() > parent.duration() or (parent.is_error and not child.is_error)
+  // A caller that timed out leaves its callee running, and that isn't skew. But under a caller that
+  // succeeded, a call may only seem longer, by the rounding at its two ends.
+  excess = child.duration() - parent.duration()
+  gave_up = if parent.is_error { excess > 0 or not child.is_error } else { excess > 2 * slack }
   if gave_up { child.start } else { child.end }
+}
+
+// Makes the calls fit exactly if they can, or else to within the slack, or else guesses.
+fn solve(gaps: [Gap], clock_count: Size, slack: i128) -> List<i128> {
+  fit(gaps, clock_count)
+    else fit(gaps.map(gap => Gap { ..gap, nanos: gap.nanos - slack }), clock_count)
+    else estimate(gaps, clock_count)
 }
 
 // Guesses the shifts where no fit was found. It places each clock in turn, by its calls to and from

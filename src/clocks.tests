@@ -1,5 +1,9 @@
 import ./samples { Call, Service, Tangle, call, request, tangled }
 
+const ms = 1_000_000
+
+fn in_ms(span: Span) -> Span { Span { ..span, start: span.start * ms, end: span.end * ms } }
+
 fn corrected(spans: List<Span>) -> List<(Int, Int)> {
   shifts = Shifts.of(spans, Tree.of(spans))
   spans.map(span => shifts.correct(span)).map(times => (times.start, times.end))
@@ -39,6 +43,9 @@ test "async work may start long after its parent, but not before it" {
 
 test "a callee that outlives a caller's timeout isn't taken for skew" {
   expect placed(call(2, 1, 1010, 1500, "cart")) == (1010, 1500)
+
+  barely_longer = in_ms(call(2, 1, 1050, 1153, "cart"))
+  expect corrected([in_ms(call(1, 0, 1000, 1100)), barely_longer])[1] == (1050 * ms, 1153 * ms)
 
   timed_out = Span { ..call(1, 0, 1000, 1100), is_error: true }
   expect corrected([timed_out, call(2, 1, 1090, 1120, "cart")])[1] == (1090, 1120)
@@ -135,10 +142,6 @@ test "however many clocks are plainly wrong, the right ones are left alone" (
     if spans[at] == truth[at] { expect times == (truth[at].start, truth[at].end) }
   }
 }
-
-const ms = 1_000_000
-
-fn in_ms(span: Span) -> Span { Span { ..span, start: span.start * ms, end: span.end * ms } }
 
 test "a call that rounding made longer than its caller still lines up with it" {
   spans: List<Span> = [in_ms(call(1, 0, 1000, 2000)), in_ms(call(2, 1, 4000, 5001, "bank"))]
