@@ -154,6 +154,13 @@ test "neither the order of arrival nor a retry changes a trace" (calls: List<Cal
   expect assembled(spans.reversed() + spans) == assembled(spans)
 }
 
+test "of two spans with one id and one start, the longer gets the children" {
+  (short, long) = (call(2, 1, 10, 50), call(2, 1, 10, 800))
+  twins: List<Span> = each([long, short], [short, long])
+  trace = assembled([call(1, 0, 1, 1000), call(3, 2, 100, 700, "cart")] + twins)[0]
+  expect trace.nodes.first_where(node => node.span == long)?.children.size == 1
+}
+
 test "the stats say what became of each span and trace" {
   var assembler = Assembler.new(Settings { ..strict, max_trace_bytes: 5000 })
   huge = Span { ..in_trace(3, call(1, 0)), payload: List.filled(5000, u8(0)) }
