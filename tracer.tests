@@ -161,6 +161,24 @@ test "of two spans with one id and one start, the longer gets the children" {
   expect trace.nodes.first_where(node => node.span == long)?.children.size == 1
 }
 
+test "spans that differ in just one field give the same trace in either order" (
+  span: Span,
+  other: Span,
+) {
+  twin = each(
+    Span { ..span, parent_id: other.parent_id },
+    Span { ..span, service: other.service },
+    Span { ..span, operation: other.operation },
+    Span { ..span, host: other.host },
+    Span { ..span, end: other.end },
+    Span { ..span, is_error: other.is_error },
+    Span { ..span, is_async: other.is_async },
+    Span { ..span, payload: other.payload },
+  )
+
+  expect assembled([span, twin]) == assembled([twin, span])
+}
+
 test "the stats say what became of each span and trace" {
   var assembler = Assembler.new(Settings { ..strict, max_trace_bytes: 5000 })
   huge = Span { ..in_trace(3, call(1, 0)), payload: List.filled(5000, u8(0)) }
