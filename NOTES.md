@@ -20,7 +20,7 @@
 - A whole batch is taken in before anything is decided, so a span that comes after its trace's deadline is still in time if no call has decided the trace yet.
 - No span is refused, whatever its times or parent. The Go package replaces bad UTF-8 in names, and reads a parent of 0 as none.
 - An exact repeat of a waiting span is ignored. A repeat that comes late is passed on like any late span, so storage should tolerate it.
-- Different spans with one id are all kept, and the earliest gets the children. A cycle of parents is cut at one span, which becomes a root.
+- Different spans with one id are all kept, and the earliest gets the children, or the longest of those that start together. A cycle of parents is cut at one span, which becomes a root.
 - The first root is the longest span that names no parent, or else the longest piece. The critical path, the slow limit and the reference clock are all that root's, even if it's async.
 - A trace that was cut short while it lacked a parent isn't judged or counted by shape. After a start, the first few traces of every shape are unusual.
 - Skew is worked out for each trace by itself. All of a host's spans move together, and no clock moves if every call already fits in its caller.

@@ -277,7 +277,7 @@ fn Assembler.decide(edit self, id: TraceId, ending: Ending) -> Trace? {
   if ending is :too_large | :memory_pressure { @counts.traces_forced_out += 1 }
 
   // Sorting keeps the answer from depending on which span happened to arrive first.
-  closed.spans.sort_by(span => (span.start, span.id))
+  closed.spans.sort_with((a, b) => a.comes_before(b))
   prove every span: Span {
     closed.spans.has(span) == (span.trace_id == id and before.buffer.holds(span))
   }

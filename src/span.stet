@@ -29,6 +29,19 @@ pub data Span {
 // Returns how long the span took, in nanoseconds. That's negative if its clock was set back.
 pub fn Span.duration(self) -> i128 { i128(@end) - i128(@start) }
 
+// Orders a trace's spans by start, then id, then longest first. No two different ones tie.
+pub fn Span.comes_before(self, other: Span) -> Bool {
+  if @start != other.start { return @start < other.start }
+  if @id != other.id { return @id < other.id }
+  if @end != other.end { return @end > other.end }
+  @tie_breaker() < other.tie_breaker()
+}
+
+fn Span.tie_breaker(self) -> (i128, Str, Str, Str, Bool, Bool, [u8]) {
+  parent = @parent_id.map(id => i128(id)) else -1
+  (parent, @service, @operation, @host, @is_error, @is_async, @payload)
+}
+
 // Returns the name of the clock that timed the span.
 pub fn Span.clock(self) -> Str {
   if @host.is_empty() { @service } else { @host }
