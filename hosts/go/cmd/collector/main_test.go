@@ -3,10 +3,12 @@ package main
 import (
 	"bufio"
 	"context"
+	"fmt"
 	"io"
 	"log"
 	"os"
 	"strings"
+	"sync/atomic"
 	"testing"
 	"time"
 
@@ -78,3 +80,37 @@ func TestATraceIsStoredWhileTheInputIsIdleAndItsLateSpanFollows(t *testing.T) {
 	io.WriteString(sender, strings.Replace(failedSpan, `"id":1`, `"id":2`, 1))
 	expectLine("late span of 000000000000000000000000000000ff: web GET took 0s and failed")
 }
+
+// flood is an endless input of failed traces, which tells the collector to stop during one read.
+type flood struct {
+	linesPerRead, readsUntilStop int
+	stop                         func()
+	sent                         atomic.Int64
+}
+
+func (f *flood) Read(into []byte) (size int, err error) {
+	for range f.linesPerRead {
+		size += copy(into[size:], fmt.Sprintf(`{"trace":"%032x","error":true}`+"\n", f.sent.Add(1)))
+	}
+	if f.readsUntilStop--; f.readsUntilStop == 0 {
+		f.stop()
+	}
+	return size, nil
+}
+
+func expectNoLoss(t *testing.T, linesPerRead, readsUntilStop int) {
+	t.Helper()
+	stopping, stop := context.WithCancel(context.Background())
+	defer stop()
+	in := &flood{linesPerRead: linesPerRead, readsUntilStop: readsUntilStop, stop: stop}
+
+	var out strings.Builder
+	if err := collect(stopping, tracer.DefaultSettings(), in, &out); err != nil {
+		t.Fatal(err)
+	}
+	if stored, sent := strings.Count(out.String(), "trace "), int(in.sent.Load()); stored != sent {
+		t.Fatalf("%d failed traces were read, and %d stored", sent, stored)
+	}
+}
+
+func TestStoppingUnderLoadLosesNoSpanThatWasRead(t *testing.T) { expectNoLoss(t, 60, 100) }
