@@ -114,3 +114,11 @@ func expectNoLoss(t *testing.T, linesPerRead, readsUntilStop int) {
 }
 
 func TestStoppingUnderLoadLosesNoSpanThatWasRead(t *testing.T) { expectNoLoss(t, 60, 100) }
+
+func TestStoppingAtAnyReadLosesNoSpan(t *testing.T) {
+	for _, linesPerRead := range []int{1, 7, 60} {
+		for reads := 1; reads <= 30; reads++ {
+			expectNoLoss(t, linesPerRead, reads)
+		}
+	}
+}
