@@ -40,7 +40,7 @@ func collect(stopping context.Context, settings tracer.Settings, in io.Reader, o
 	defer assembler.Close()
 
 	arrivals, readError := make(chan tracer.Span, batchSize), make(chan error, 1)
-	go func() { readError <- readSpans(in, arrivals) }()
+	go func() { readError <- readSpans(stoppable{in, stopping}, arrivals) }()
 	ticker := time.NewTicker(time.Second)
 	defer ticker.Stop()
 
@@ -52,8 +52,6 @@ func collect(stopping context.Context, settings tracer.Settings, in io.Reader, o
 			batch = append(batch, span)
 		case <-ticker.C: // An empty batch lets quiet traces be decided.
 		case inputError = <-readError:
-			isOpen = false
-		case <-stopping.Done():
 			isOpen = false
 		}
 		for range len(arrivals) {

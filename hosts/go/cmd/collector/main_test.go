@@ -122,3 +122,19 @@ func TestStoppingAtAnyReadLosesNoSpan(t *testing.T) {
 		}
 	}
 }
+
+func TestStoppingDoesNotWaitForAnIdleInput(t *testing.T) {
+	in, sender := io.Pipe()
+	defer sender.Close()
+	stopping, stop := context.WithCancel(context.Background())
+	go func() {
+		io.WriteString(sender, failedSpan)
+		time.AfterFunc(50*time.Millisecond, stop)
+	}()
+
+	var out strings.Builder
+	err := collect(stopping, tracer.DefaultSettings(), in, &out)
+	if err != nil || strings.Count(out.String(), "trace ") != 1 {
+		t.Errorf("got %v and:\n%s", err, &out)
+	}
+}
