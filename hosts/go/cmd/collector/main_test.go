@@ -138,3 +138,10 @@ func TestStoppingDoesNotWaitForAnIdleInput(t *testing.T) {
 		t.Errorf("got %v and:\n%s", err, &out)
 	}
 }
+
+func TestANameCannotAddALineOrControlTheTerminal(t *testing.T) {
+	got := collectAll(t, strings.NewReplacer("web", `\u001b[2J`, "GET", `SELECT *\nFROM é`).Replace(failedSpan))
+	if want := `  at 0s: "\x1b[2J" "SELECT *\nFROM é" took 0s and failed` + "\n"; !strings.HasSuffix(got, want) {
+		t.Errorf("got %q", got)
+	}
+}
