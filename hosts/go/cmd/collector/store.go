@@ -4,8 +4,10 @@ import (
 	"bufio"
 	"fmt"
 	"io"
+	"strconv"
 	"strings"
 	"time"
+	"unicode"
 
 	"tracer"
 )
@@ -50,8 +52,16 @@ func printTrace(page io.Writer, trace tracer.Trace) {
 
 func describe(node *tracer.Node) string {
 	span, shift := node.Span, time.Duration(node.Start-node.Span.Start)
-	return fmt.Sprintf("%s %s took %v%s%s", span.Service, span.Operation, time.Duration(node.End-node.Start),
+	return fmt.Sprintf("%s %s took %v%s%s",
+		printable(span.Service), printable(span.Operation), time.Duration(node.End-node.Start),
 		when(span.IsError, " and failed"), when(shift != 0, fmt.Sprintf(", shifted %v", shift)))
+}
+
+func printable(name string) string {
+	if strings.ContainsFunc(name, unicode.IsControl) {
+		return strconv.Quote(name)
+	}
+	return name
 }
 
 func when(condition bool, text string) string {
