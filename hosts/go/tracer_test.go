@@ -145,6 +145,13 @@ func TestGarbageCostsNoTrace(t *testing.T) {
 	expect(t, kept[0].Roots[0].Children[0].Span.ID, 2)
 }
 
+func TestAnUnsetTimeInTheFirstPushDoesNotStopTheClock(t *testing.T) {
+	assembler := open(t, nil)
+	must(assembler.Push(nil, time.Time{}))
+	must(assembler.Push([]Span{{ID: 1, IsError: true}}, noon))
+	expect(t, len(must(assembler.Push(nil, noon.Add(time.Hour))).Kept), 1)
+}
+
 func TestAClosedAssemblerRefusesCalls(t *testing.T) {
 	assembler := open(t, nil)
 	assembler.Close()
