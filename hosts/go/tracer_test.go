@@ -152,6 +152,16 @@ func TestAnUnsetTimeInTheFirstPushDoesNotStopTheClock(t *testing.T) {
 	expect(t, len(must(assembler.Push(nil, noon.Add(time.Hour))).Kept), 1)
 }
 
+func TestATraceGoesQuietOnTimeWheneverTheFirstPushWas(t *testing.T) {
+	for year := 1; year <= 9999; year += 101 {
+		assembler := open(t, nil)
+		must(assembler.Push(nil, time.Date(year, 1, 1, 0, 0, 0, year*1000, time.UTC)))
+		must(assembler.Push([]Span{{ID: 1, IsError: true}}, noon))
+		expect(t, len(must(assembler.Push(nil, noon.Add(5*time.Second-time.Microsecond))).Kept), 0)
+		expect(t, len(must(assembler.Push(nil, noon.Add(5*time.Second))).Kept), 1)
+	}
+}
+
 func TestAClosedAssemblerRefusesCalls(t *testing.T) {
 	assembler := open(t, nil)
 	assembler.Close()
