@@ -133,11 +133,10 @@ func (a *Assembler) Push(spans []Span, now time.Time) (output Output, err error)
 	batch := memory.spans(spans)
 
 	err = a.use(func(s *state) C.tracer_TryStatus {
-		// Subtracting uses Go's monotonic clock, so setting the wall clock doesn't move deadlines.
 		if a.origin == nil {
 			a.origin = &now
 		}
-		moment := C.tracer_Moment(now.Sub(*a.origin).Microseconds())
+		moment := C.tracer_Moment(microsBetween(*a.origin, now))
 
 		status := C.tracer_try_Assembler_push(&s.heap, &s.assembler, batch, moment, &s.output)
 		if status != C.tracer_RETURNED {
@@ -147,6 +146,19 @@ func (a *Assembler) Push(spans []Span, now time.Time) (output Output, err error)
 		return C.tracer_try_drop_Output(&s.heap, &s.output)
 	})
 	return output, err
+}
+
+func microsBetween(from, to time.Time) int64 {
+	// Subtracting uses Go's monotonic clock, so setting the wall clock doesn't move deadlines.
+	if elapsed := to.Sub(from); elapsed.Abs() < math.MaxInt64 {
+		return elapsed.Microseconds()
+	}
+
+	// A Duration stops at 292 years, and Go's zero time is further off than that. The library's
+	// range is some 18,000 years.
+	const maxSeconds = (1<<59)/1_000_000 - 1
+	seconds := max(-maxSeconds, min(to.Unix()-from.Unix(), maxSeconds))
+	return seconds*1_000_000 + int64(to.Nanosecond()/1000-from.Nanosecond()/1000)
 }
 
 // Flush decides every trace that's still waiting, and returns the kept ones.
