@@ -13,17 +13,19 @@ int main(void) { puts("skipped: this C library can't tell how much memory is in 
 #else
 #include <malloc.h>
 
-enum { limit = 4 << 20, max_batch = 200000, max_payload = 10000 };
+enum { limit = 4 << 20, max_batch = 200000, max_payload = 10000, max_hosts = 65, max_name = 253 };
 
 static tracer_Assembler assembler;
 static size_t baseline;
+static tracer_Span spans[max_batch];
+static uint64_t next_id;
 
 static size_t in_use(void) {
   struct mallinfo2 info = mallinfo2();
   return info.uordblks + info.hblkhd;
 }
 
-// Starts a new assembler, which drops every trace. The old one becomes part of the baseline.
+// Starts a new assembler, which keeps only failed traces. The old one joins the baseline.
 static void start(int64_t max_bytes, int64_t max_decision_bytes) {
   tracer_Settings settings = {
       .give_up_after = 1,
@@ -37,11 +39,22 @@ static void start(int64_t max_bytes, int64_t max_decision_bytes) {
   baseline = in_use();
 }
 
-// Pushes one batch of new traces, of one span each. The time stands still, so none goes quiet.
+// Pushes the first `count` spans. The time stands still, so no trace that lacks a parent goes quiet.
+static void push_spans(const char *traffic, size_t count) {
+  tracer_Output output;
+  tracer_SpanSlice batch = {.data = spans, .size = count};
+  if (tracer_try_Assembler_push(NULL, &assembler, batch, 0, &output) != tracer_RETURNED) abort();
+  if (tracer_try_drop_Output(NULL, &output) != tracer_RETURNED) abort();
+
+  if (in_use() > baseline + limit) {
+    printf("FAIL: %zu bytes are in use after %s\n", in_use() - baseline, traffic);
+    exit(1);
+  }
+}
+
+// Pushes one batch of new traces, of one span each.
 static void push(const char *traffic, size_t traces, size_t payload_size) {
-  static tracer_Span spans[max_batch];
   static uint8_t payload[max_payload];
-  static uint64_t next_id;
   for (size_t i = 0; i < traces; i++) {
     spans[i] = (tracer_Span){
         .trace_id = {.low = next_id++},
@@ -49,15 +62,32 @@ static void push(const char *traffic, size_t traces, size_t payload_size) {
         .payload = {.data = payload, .size = payload_size},
     };
   }
+  push_spans(traffic, traces);
+}
 
-  tracer_Output output;
-  tracer_SpanSlice batch = {.data = spans, .size = traces};
-  if (tracer_try_Assembler_push(NULL, &assembler, batch, 0, &output) != tracer_RETURNED) abort();
-  if (tracer_try_drop_Output(NULL, &output) != tracer_RETURNED) abort();
+// Pushes one failed trace, whose root calls this many hosts with skewed clocks.
+static void push_failed(const char *traffic, size_t hosts, size_t name_size) {
+  static char names[max_hosts][max_name];
+  spans[hosts] = (tracer_Span){
+      .trace_id = {.low = next_id++}, .id = 1, .start = 1, .end = 1, .is_error = true};
+  for (size_t i = 0; i < hosts; i++) {
+    names[i][0] = (char)i;
+    spans[i] = (tracer_Span){
+        .trace_id = spans[hosts].trace_id,
+        .parent_id = {.is_some = true, .value = 1},
+        .host = {.data = names[i], .size = name_size},
+        .start = 9,
+        .end = 9,
+    };
+  }
+  push_spans(traffic, hosts + 1);
+}
 
-  if (in_use() > baseline + limit) {
-    printf("FAIL: %zu bytes are in use after %s\n", in_use() - baseline, traffic);
-    exit(1);
+// Fills the memory for decisions with dropped traces, and then replaces them all with kept ones.
+static void begin_failing(size_t hosts, size_t name_size) {
+  for (size_t i = 0; i < 500; i++) push("dropped traces", 100, 0);
+  for (size_t i = 0; i < 25000 / (hosts + 1); i++) {
+    push_failed("a change to kept traces", hosts, name_size);
   }
 }
 
@@ -70,5 +100,6 @@ int main(void) {
 
   start(0, limit);
   push("a burst of decisions", max_batch, 0);
+  begin_failing(39, 10);
 }
 #endif
