@@ -16,7 +16,7 @@ int main(void) { puts("skipped: this C library can't tell how much memory is in 
 enum { limit = 4 << 20, max_batch = 200000, max_payload = 10000, max_hosts = 65, max_name = 253 };
 
 static tracer_Assembler assembler;
-static size_t baseline;
+static size_t baseline, allowed;
 static tracer_Span spans[max_batch];
 static uint64_t next_id;
 
@@ -37,6 +37,7 @@ static void start(int64_t max_bytes, int64_t max_decision_bytes) {
   };
   if (tracer_try_Assembler_new(NULL, &settings, &assembler) != tracer_RETURNED) abort();
   baseline = in_use();
+  allowed = max_bytes + max_decision_bytes;
 }
 
 // Pushes the first `count` spans. The time stands still, so no trace that lacks a parent goes quiet.
@@ -46,7 +47,7 @@ static void push_spans(const char *traffic, size_t count) {
   if (tracer_try_Assembler_push(NULL, &assembler, batch, 0, &output) != tracer_RETURNED) abort();
   if (tracer_try_drop_Output(NULL, &output) != tracer_RETURNED) abort();
 
-  if (in_use() > baseline + limit) {
+  if (in_use() > baseline + allowed) {
     printf("FAIL: %zu bytes are in use after %s\n", in_use() - baseline, traffic);
     exit(1);
   }
@@ -101,5 +102,16 @@ int main(void) {
   start(0, limit);
   push("a burst of decisions", max_batch, 0);
   begin_failing(39, 10);
+
+  // These limits leave the table anywhere from full to just doubled, and the hosts do the same to
+  // a trace's table of shifts.
+  const size_t host_counts[] = {0, 1, 8, 9, 64, max_hosts};
+  for (int64_t bytes = limit / 2; bytes <= limit; bytes += limit / 17) {
+    start(0, bytes);
+    for (size_t i = 0; i < sizeof host_counts / sizeof *host_counts; i++) {
+      begin_failing(host_counts[i], 1);
+      begin_failing(host_counts[i], max_name);
+    }
+  }
 }
 #endif
