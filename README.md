@@ -67,8 +67,7 @@ Sizes are estimates of the worst case: 1,280 bytes a trace, 600 a span, and its 
 
 **The limits don't cap the process,** so leave room for these:
 - A whole batch goes in before anything is decided, and the output is built besides. The allocator may keep that memory for reuse, so keep batches small next to MaxBytes.
-- It also keeps freed blocks of up to 1 KB by their size. When payloads slowly grew from 0 to 3 KB, it came to hold about 3 times MaxBytes.
-- The table of decisions only shrinks after a burst. When dropped traces gave way to kept ones, decisions came to hold about 1.6 times MaxDecisionBytes.
+- It also keeps freed blocks of up to 1 KB by their size. When payloads slowly grew from 0 to 3 KB, it came to hold about 3 times MaxBytes. When kept traces gave way to dropped ones, it held about 1.4 times MaxDecisionBytes.
 - The last ShapeWindow shapes count toward neither limit.
 
 ## The critical path

@@ -14,6 +14,8 @@ pub type Decisions {
   pub readonly by_trace: Map<TraceId, Decision> = Map(),
   pub readonly bytes: Int = 0,
   oldest_first: Deque<TraceId> = Deque(),
+  // The most decisions that the tables have held since they were last shrunk.
+  peak: Size = 0,
 }
   claim @bytes == @by_trace.values().sum(decision => bytes_for(decision))
   claim @oldest_first.items().all_distinct(id => id)
@@ -55,7 +57,9 @@ pub fn Decisions.trim(edit self, max_bytes: Size) {
     not @by_trace.has(id) or identical(@by_trace.get(id), (old @by_trace).get(id))
   }
 
-  size_before = @by_trace.size
+  if @bytes <= max_bytes { return }
+
+  @peak = max(@peak, @by_trace.size)
   while @bytes > max_bytes {
     invariant @has_newest_of((old self).ledger(), max_bytes)
 
@@ -64,10 +68,12 @@ pub fn Decisions.trim(edit self, max_bytes: Size) {
     @bytes -= bytes_for(decision)
   }
 
-  // After a burst, the tables would otherwise stay far larger than the limit.
-  if @by_trace.size < size_before / 2 {
+  // A decision's estimate only pays for so much empty table. There's more after a burst, or when
+  // small decisions give way to large ones.
+  if @by_trace.size < @peak - @peak / 16 {
     @by_trace.shrink_to_fit()
     @oldest_first.shrink_to_fit()
+    @peak = @by_trace.size
   }
 }
 
