@@ -39,12 +39,19 @@ test "a fit is found if there is one, and no other leaves still the same clocks 
   }
 }
 
-// Placing each of these narrows the wrong one again, which takes the most steps.
-test "a thousand right clocks that a wrong one calls in turn are left alone" {
+// Returns the shifts that aren't 0, where one wrong clock calls many right ones in turn. Placing
+// each of those narrows the wrong one again, which takes the most steps.
+fn moves_among(clocks: Size) -> List<i128>? {
   var gaps: List<Gap> = [Gap { earlier: 0, later: 1, nanos: 5000 }]
-  for clock in 2..1002 {
+  for clock in 2..clocks {
     gaps.push(Gap { earlier: clock, later: 1, nanos: 5000 + clock })
   }
 
-  expect fit(gaps, 1002).map(shifts => shifts.filter(shift => shift != 0)) == [6001]
+  fit(gaps, clocks).map(shifts => shifts.filter(shift => shift != 0))
+}
+
+test "of a thousand clocks, only the wrong one moves" { expect moves_among(1002) == [6001] }
+
+test "it gives up on clocks that would take billions of steps" {
+  expect moves_among(50_000) is none
 }
