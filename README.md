@@ -111,9 +111,11 @@ These hold for every call of `push` and `flush` that returns. The claims are in 
 ## What's only tested
 - That the estimates cover real memory, as glibc counts it. hosts/go/memory_test.go does so for steady traffic of many sizes. test/live_memory.c does so for bursts and changing traffic, and leaves out the freed blocks that the allocator keeps. Both are skipped without glibc 2.33 or later.
 - That a trace is kept if it's only unusual, or reaches only its own root's slow limit.
-- Which trees have the same shape, and that the right traces' shapes are recorded, kept or not.
+- Which trees have the same shape. A shape is a 64-bit hash, and the proofs hold for any hash.
+- That the right traces' shapes are recorded, kept or not.
 - That a span is a root only if its parent is missing or a cycle was cut there, which root is first, and the order of children.
-- Estimating skew. The proofs hold for any shifts.
+- Estimating skew. The proofs hold for any shifts, so a wrong estimate can give a wrong critical path. Requests with known skews test that calls end up inside their callers, to within 1 ms if times were rounded, and that right clocks stay still beside plainly wrong ones.
+- That the order of arrival doesn't change a trace that has the same spans.
 - Which of the calls that end together is on the critical path. Whole paths are compared with a plain model.
 - A kept trace's Ending and IsWhole, which are compared with a plain model too.
 - The sample's size, and the stats.
