@@ -1,11 +1,9 @@
 import ./src/samples {
-  Call, Service, Tangle, at_second, call, in_trace, request, tangled, trace_id,
+  Call, Service, Tangle, at_second, call, failed, in_trace, request, tangled, trace_id,
 }
 
 // With these, only a failed or slow trace is kept.
 const strict = Settings { unusual_below: 0, sample_per_million: 0 }
-
-fn failed(span: Span) -> Span { Span { ..span, is_error: true } }
 
 fn Assembler.push_at(edit self, second: Int, batch: List<Span> = []) -> Output {
   @push(batch, at_second(second))

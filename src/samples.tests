@@ -15,6 +15,8 @@ pub fn call(id: u64, parent: u64, start: Int = 0, end: Int = 0, service: Str = "
   }
 }
 
+pub fn failed(span: Span) -> Span { Span { ..span, is_error: true } }
+
 // With so few ids and services, generated spans often share them, or name each other in a cycle.
 pub type FewIds = u64 where it <= 6
 pub type Service = api | cart | stock | bank
