@@ -1,4 +1,5 @@
-import ./samples { Call, Service, Tangle, call, request, tangled }
+import random
+import ./samples { Call, Service, Tangle, call, failed, request, tangled }
 
 const ms = 1_000_000
 
@@ -103,6 +104,24 @@ test "a clock whose calls contradict each other stays, if moving it would make n
 
 test "a request that was timed by true clocks is left alone" (calls: List<Call>) {
   spans = request(calls)
+  expect Shifts.of(spans, Tree.of(spans)).by_clock.is_empty()
+}
+
+test "true clocks are left alone, whichever spans time out while their calls run on" (
+  calls: List<Call>,
+  seed: u64,
+) {
+  var rng = random.new(seed), spans = request(calls)
+  for at in 0..spans.size {
+    if rng.below(4) == 0 { continue }
+
+    // It gives up once it has begun its last call, or at any time after that.
+    span = spans[at]
+    begun = spans.filter(it => it.parent_id == span.id).map(it => it.start).max() else span.start
+    waited = rng.below(span.end - begun + 1) >> rng.below(12)
+    spans[at] = failed(Span { ..span, end: begun + waited })
+  }
+
   expect Shifts.of(spans, Tree.of(spans)).by_clock.is_empty()
 }
 
