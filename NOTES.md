@@ -3,7 +3,6 @@
 ## Open questions about the spec
 - **Should MaxBytes also cover freed memory that the allocator keeps?** Rule 7 is taken to be about what the waiting spans hold, so the process can be well over it (README.md, Memory). Calling the library without a heap gives freed blocks straight back to malloc, but was 15 to 30% slower, and would leak an Assembler whose call failed.
 - **Does a call that took no time compete for the critical path?** It could never be charged anything, and could push off a call that did take time. So a call with no time left once it's cut to fit its caller is ignored, even if it ended nearest.
-- **Is it skew if a failed call outlives its failed caller?** It's taken to be, unless the call is the longer. So with true clocks, if web times out at 1000 ms and its only call to db runs from 900 to 1500 and fails, db is moved 700 ms earlier. Asking it only to start inside would cure that, but would correct real skew less well in failed traces.
 - **Where does a call go that's really longer than its caller, if its clock is far off?** Its start goes to the middle of the caller, which is then charged for the first half. Lining up their starts would suit a client's span that timed out, but not a call that was made late.
 - **Should one host's contradictory calls be set aside?** Now they leave all of the trace's clocks to a best guess. When one host's calls disagreed by 50 ms, another host, which had a span without a parent, was left 3 s off. Setting calls aside would need a rule for which to believe.
 - **Should a span whose start was never set count as work?** Its start of 0 is taken as 1970, so it makes its trace slow, and can take the critical path from its caller's start to its own end. Ignoring it would drop such traces, and hide the broken sender.
@@ -17,6 +16,7 @@
 6. The critical path accounts for all of the request's time, and for none of it twice. It charges a span only for time when it was running.
 7. The spans that are waiting never take more memory than I allowed, once a call has returned.
 8. The critical path never passes over a call for one that ended further from the moment that it has reached.
+9. When every clock is right, a call that began before its caller failed isn't moved for running on afterward.
 
 ## Other rules
 - An error that arrives after its trace was dropped is dropped too, like any late span, and counted.
@@ -30,6 +30,7 @@
 - Skew is worked out for each trace by itself. All of a host's spans move together, and no clock moves if every call already fits in its caller.
 - Clocks are taken from the root down, and each stays still if moving others can make every call fit. The rest then go toward the middle of where they fit, but by at most twice their miss.
 - Async work only has to start after its parent starts. A call that's longer than its caller, or that succeeded under a caller that failed, only has to start inside it.
+- So does a failed call that, by the times as pushed, starts inside its failed caller (either end included) and ends after it. Other calls may still move its host.
 - Times may be rounded. If the calls can't all fit exactly, each may stick out by 1 ms, or by the longest span's duration if that's less. Under a caller that succeeded, a call has to exceed it by more than twice that to count as longer.
 - A span whose start isn't positive, or that ends before it starts, is no evidence of skew. A span whose shift or corrected times would overflow isn't moved.
 - If a trace's calls contradict each other by more than rounding, or its thousands of clocks would take too long to place, each clock gets a best guess. Some calls may then stick out, and a right clock may move.

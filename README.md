@@ -70,6 +70,10 @@ Sizes are estimates of the worst case: 1,280 bytes a trace, 600 a span, and its 
 - It also keeps freed blocks of up to 1 KB by their size. When payloads slowly grew from 0 to 3 KB, it came to hold about 3 times MaxBytes. When kept traces gave way to dropped ones, it held about 1.4 times MaxDecisionBytes.
 - The last ShapeWindow shapes count toward neither limit.
 
+## Clocks
+Each host's clock is shifted so that its calls fit inside their callers. NOTES.md has the rules, and these are their limits:
+- **A timeout isn't taken for skew.** A failed call that starts inside its failed caller may end after it. The price is that a clock that's a little ahead may go uncorrected, if only such calls show it.
+
 ## The critical path
 The path is found by walking back from the root's end, by the corrected times. Async work below the root is never on it.
 - Calls are cut to fit their caller, and the one that ended last is on the path.
@@ -114,7 +118,7 @@ These hold for every call of `push` and `flush` that returns. The claims are in 
 - Which trees have the same shape. A shape is a 64-bit hash, and the proofs hold for any hash.
 - That the right traces' shapes are recorded, kept or not.
 - That a span is a root only if its parent is missing or a cycle was cut there, which root is first, and the order of children.
-- Estimating skew. The proofs hold for any shifts, so a wrong estimate can give a wrong critical path. Requests with known skews test that calls end up inside their callers, to within 1 ms if times were rounded, and that right clocks stay still beside plainly wrong ones.
+- Estimating skew. The proofs hold for any shifts, so a wrong estimate can give a wrong critical path. Requests with known skews test that calls end up inside their callers, to within 1 ms if times were rounded, and that right clocks stay still beside plainly wrong ones, and when calls run on after their callers fail.
 - That the order of arrival doesn't change a trace that has the same spans.
 - Which of the calls that end together is on the critical path. Whole paths are compared with a plain model.
 - A kept trace's Ending and IsWhole, which are compared with a plain model too.

@@ -77,7 +77,13 @@ fn last_time_inside(parent: Span, child: Span, slack: i128) -> UnixNanos? {
   // A caller that timed out leaves its callee running, and that isn't skew. But under a caller that
   // succeeded, a call may only seem longer, by the rounding at its two ends.
   excess = child.duration() - parent.duration()
-  gave_up = if parent.is_error { excess > 0 or not child.is_error } else { excess > 2 * slack }
+  runs_on = parent.start <= child.start <= parent.end < child.end
+  gave_up = if parent.is_error {
+    excess > 0 or not child.is_error or runs_on
+  } else {
+    excess > 2 * slack
+  }
+
   if gave_up { child.start } else { child.end }
 }
 
