@@ -68,3 +68,64 @@ test "other calls may still move the host of a call that timed out" {
 
   expect moves(spans) == ["db 12-108", "db 900-1500"]
 }
+
+// The cart's two calls contradict each other, and the bank's clock is 3 s ahead.
+const contradictory: List<Span> = [
+  web,
+  timed(2, 1, "web", 10, 110),
+  timed(3, 1, "web", 200, 300),
+  timed(4, 2, "cart", 12, 108),
+  timed(5, 3, "cart", 252, 348),
+  timed(6, 1, "stock", 400, 600),
+  timed(7, 6, "bank", 3410, 3590),
+]
+
+const stray = timed(8, 99, "bank", 3700, 3800)
+
+test "one host's contradictory calls don't stop another's clock from being corrected" {
+  expect moves(contradictory) == ["bank 410-590"]
+  expect path(contradictory).ends_with("stock 400-410, bank 410-590, stock 590-600, web 600-1000")
+}
+
+test "a span without a parent doesn't undo its host's correction" {
+  spans = contradictory + [stray]
+  expect moves(spans) == ["bank 410-590", "bank 700-800"]
+  expect path(spans) == path(contradictory)
+}
+
+test "a piece that makes a call doesn't undo its host's correction" {
+  spans = contradictory + [stray, timed(9, 8, "ledger", 710, 790)]
+  expect moves(spans) == ["bank 410-590", "bank 700-800"]
+  expect path(spans) == path(contradictory)
+}
+
+test "a piece's call doesn't outweigh the request's own call to the same host" {
+  // This span of the cart's is from a replica, whose clock is 3 s ahead too.
+  spans = contradictory + [stray, timed(9, 8, "cart", 3710, 3790)]
+  expect moves(spans) == ["bank 410-590", "bank 700-800"]
+}
+
+test "a piece whose calls contradict each other doesn't undo a correction elsewhere" {
+  spans = [
+    web,
+    Span { ..timed(2, 1, "bank", 3100, 3200), is_async: true },
+    timed(3, 1, "web", 390, 610),
+    timed(4, 3, "stock", 400, 600),
+    timed(5, 4, "bank", 3410, 3590),
+    timed(6, 99, "mail", 700, 800),
+    timed(7, 6, "ledger", 702, 798),
+    timed(8, 6, "ledger", 752, 848),
+  ]
+
+  expect moves(spans) == ["bank 100-200", "bank 410-590"]
+}
+
+test "a piece's calls still correct the request's hosts, where its own calls allow it" {
+  spans = contradictory + [
+    Span { ..timed(8, 1, "mail", 3500, 3600), is_async: true },
+    timed(9, 99, "web", 700, 800),
+    timed(10, 9, "mail", 3710, 3790),
+  ]
+
+  expect moves(spans) == ["bank 410-590", "mail 500-600", "mail 710-790"]
+}
