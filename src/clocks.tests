@@ -213,6 +213,79 @@ test "whatever the skew and rounding, no call sticks out by over a millisecond" 
   }
 }
 
+const host_skews = [0, 0, 3000, -3000, 40, -7]
+
+// Returns a request in milliseconds, on drawn hosts. A few of its spans are from replicas with
+// other clocks, so their calls may contradict the rest.
+fn on_drawn_hosts(calls: [Call], edit rng: random.Rng) -> List<Span> {
+  var spans = request(calls)
+  for edit span in spans {
+    host = rng.below(host_skews.size)
+    skew = host_skews[if rng.below(8) == 0 { rng.below(host_skews.size) } else { host }]
+    span = in_ms(Span { ..span, host: "{host}", start: span.start + skew, end: span.end + skew })
+  }
+
+  spans
+}
+
+// Returns the nth piece of a trace, whose top span names a parent that never came.
+fn drawn_piece(n: Int, calls: [Call], edit rng: random.Rng) -> List<Span> {
+  first_id = u64(n + 1) << 32
+  on_drawn_hosts(calls, edit rng).map(span => Span {
+    ..span,
+    id: first_id + span.id,
+    parent_id: first_id + (span.parent_id else 0),
+  })
+}
+
+test "a span with no parent and no calls changes no other span's correction" (
+  calls: List<Call>,
+  pieces: [List<Call>; 2],
+  seed: u64,
+) {
+  var rng = random.new(seed), spans = on_drawn_hosts(calls, edit rng)
+  for n, piece in pieces { spans.append(drawn_piece(n, piece, edit rng)) }
+
+  alone = corrected(spans)
+  for host in 0..=host_skews.size {
+    // One that names no parent has to be the shorter, or it could be the first root.
+    for parent in [u64(0), 1 << 41] {
+      lone = Span { ..in_ms(call(1 << 40, parent, 5000, 5100)), host: "{host}" }
+      expect corrected([lone] + spans)[1..] == alone
+        and corrected(spans + [lone])[..spans.size] == alone
+    }
+  }
+}
+
+// Counts the calls to or from a host that stick out by more than rounding.
+fn misfits(host: Str, spans: [Span], times: [(Int, Int)]) -> Int {
+  spans.count(span => {
+    (at, above) = (Int(span.id) - 1, Int(span.parent_id else return false) - 1)
+    is_early = times[at].0 < times[above].0 - ms
+    is_late = not span.is_async and times[at].1 > times[above].1 + ms
+    (span.host == host or spans[above].host == host) and (is_early or is_late)
+  })
+}
+
+test "pieces without parents leave no host with fewer of the request's own calls fitting" (
+  calls: List<Call>,
+  pieces: [List<Call>; 2],
+  seed: u64,
+) {
+  var rng = random.new(seed)
+  own = on_drawn_hosts(calls, edit rng)
+  alone = corrected(own)
+
+  var spans = copy own
+  for n, piece in pieces {
+    spans.append(drawn_piece(n, piece, edit rng))
+    times = corrected(spans)
+    for host in Set.of(own.map(span => span.host)) {
+      expect misfits(host, own, times) <= misfits(host, own, alone)
+    }
+  }
+}
+
 test "wild times keep their durations" (tangles: List<Tangle>) {
   spans = tangled(tangles)
   for at, (start, end) in corrected(spans) { expect i128(end) - start == spans[at].duration() }
