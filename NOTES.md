@@ -17,6 +17,7 @@
 7. The spans that are waiting never take more memory than I allowed, once a call has returned.
 8. The critical path never passes over a call for one that ended further from the moment that it has reached.
 9. When every clock is right, a call that began before its caller failed isn't moved for running on afterward.
+10. A stray span with no parent and no calls doesn't change how the rest of my request is corrected. That's provided the first root is another span, and lasts at least 1 ms.
 
 ## Other rules
 - An error that arrives after its trace was dropped is dropped too, like any late span, and counted.
@@ -28,7 +29,7 @@
 - The first root is the longest span that names no parent, or else the longest piece. The critical path, the slow limit and the reference clock are all that root's, even if it's async.
 - A trace that was cut short while it lacked a parent isn't judged or counted by shape. After a start, the first few traces of every shape are unusual.
 - Skew is worked out for each trace by itself. All of a host's spans move together, and no clock moves if every call already fits in its caller.
-- Clocks are taken from the root down, and each stays still if moving others can make every call fit. The rest then go toward the middle of where they fit, but by at most twice their miss.
+- Clocks are taken from the first root down, and then from the other pieces that make calls. Each stays still if moving others can make every call fit. The rest then go toward the middle of where they fit, but by at most twice their miss.
 - Async work only has to start after its parent starts. A call that's longer than its caller, or that succeeded under a caller that failed, only has to start inside it.
 - So does a failed call that, by the times as pushed, starts inside its failed caller (either end included) and ends after it. Other calls may still move its host.
 - Times may be rounded. If the calls can't all fit exactly, each may stick out by 1 ms, or by the longest span's duration if that's less. Under a caller that succeeded, a call has to exceed it by more than twice that to count as longer.

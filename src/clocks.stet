@@ -4,7 +4,7 @@
 
 import ./fit { Gap, Range, fit }
 import ./span { Span, UnixNanos }
-import ./tree { Tree }
+import ./tree { Tree, walk_down }
 
 // Some tracers record whole milliseconds, so a call may seem to stick out by this much.
 const max_rounding_nanos = 1_000_000
@@ -17,8 +17,14 @@ pub data Interval { start: UnixNanos, end: UnixNanos }
 pub fn Shifts.of(spans: [Span], tree: Tree) -> Shifts {
   claim result.are_for(spans)
 
+  // Clocks are placed in the order of their numbers, so the request's own come first. A piece that
+  // calls nothing says nothing about any clock, and mustn't give one its number.
+  own = walk_down(tree.roots.first_items(1), tree.children)
+  piece_roots = tree.roots.filter(root => root != own[0] and not tree.children[root].is_empty())
+  pieces = walk_down(piece_roots, tree.children)
+
   var names = Map<Str, Size>(), clock_of = List.filled(spans.size, Size(0))
-  for at in tree.top_down {
+  for at in own + pieces {
     invariant every name, _ in names { has_clock(spans, name) }
 
     clock_of[at] = names.get_or_insert(spans[at].clock(), names.size)

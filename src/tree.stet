@@ -31,13 +31,19 @@ pub fn Tree.of(spans: [Span]) -> Tree {
   prove lists_below(roots, none, parents, parents.size)
   proof links_make_a_tree(spans, parents, roots, children)
 
-  var top_down = copy roots, next = 0
-  while next < top_down.size {
-    top_down.extend(children[top_down[next]])
+  top_down = walk_down(roots, children)
+  Tree { roots, children, top_down }
+}
+
+// Returns these roots and all the spans below them, level by level.
+pub fn walk_down(roots: [Size], children: [List<Size>]) -> List<Size> {
+  var found = copy roots, next = 0
+  while next < found.size {
+    found.extend(children[found[next]])
     next += 1
   }
 
-  Tree { roots, children, top_down }
+  found
 }
 
 // If several spans share an id, the first of them gets the children.
