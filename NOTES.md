@@ -1,10 +1,10 @@
 # Notes
 
 ## Open questions about the spec
+- **Which wins, if a piece without a parent contradicts the request's own calls?** No contradictory call is to be set aside, yet a piece mustn't keep a host from being placed by its calls in the request's own tree. The second is taken to win where they clash, as the rule on pieces below says. So one call in that tree can outweigh many in a piece.
 - **Should MaxBytes also cover freed memory that the allocator keeps?** Rule 7 is taken to be about what the waiting spans hold, so the process can be well over it (README.md, Memory). Calling the library without a heap gives freed blocks straight back to malloc, but was 15 to 30% slower, and would leak an Assembler whose call failed.
 - **Does a call that took no time compete for the critical path?** It could never be charged anything, and could push off a call that did take time. So a call with no time left once it's cut to fit its caller is ignored, even if it ended nearest.
 - **Where does a call go that's really longer than its caller, if its clock is far off?** Its start goes to the middle of the caller, which is then charged for the first half. Lining up their starts would suit a client's span that timed out, but not a call that was made late.
-- **Should one host's contradictory calls be set aside?** Now they leave all of the trace's clocks to a best guess. When one host's calls disagreed by 50 ms, another host, which had a span without a parent, was left 3 s off. Setting calls aside would need a rule for which to believe.
 - **Should a span whose start was never set count as work?** Its start of 0 is taken as 1970, so it makes its trace slow, and can take the critical path from its caller's start to its own end. Ignoring it would drop such traces, and hide the broken sender.
 
 ## Rules that must always hold
@@ -35,6 +35,7 @@
 - Times may be rounded. If the calls can't all fit exactly, each may stick out by 1 ms, or by the longest span's duration if that's less. Under a caller that succeeded, a call has to exceed it by more than twice that to count as longer.
 - A span whose start isn't positive, or that ends before it starts, is no evidence of skew. A span whose shift or corrected times would overflow isn't moved.
 - If a trace's calls contradict each other by more than rounding, or its thousands of clocks would take too long to place, each clock gets a best guess. Some calls may then stick out, and a right clock may move.
+- The calls in pieces without parents count toward that guess. But if that would leave any host with fewer of its calls in the first root's tree fitting, that tree's hosts are placed by its calls alone, and the pieces' other hosts after them.
 - A late span gets the shift that its host had in the kept trace, or none if that host wasn't in it.
 - Durations in the settings, and the time of a push, count in whole microseconds.
 - When the small collector is told to stop, it reads no more, and handles what it has read. It logs and skips a line that was cut short, and prints a name that has control characters in quotes.

@@ -73,6 +73,8 @@ Sizes are estimates of the worst case: 1,280 bytes a trace, 600 a span, and its 
 ## Clocks
 Each host's clock is shifted so that its calls fit inside their callers. NOTES.md has the rules, and these are their limits:
 - **A timeout isn't taken for skew.** A failed call that starts inside its failed caller may end after it. The price is that a clock that's a little ahead may go uncorrected, if only such calls show it.
+- **If calls contradict each other, the trace's clocks get a best guess.** No call is set aside as the wrong one, so some may stick out, a right clock may move, and a wrong one may stay. **So set Host on every span.** Replicas that share only a service's name are taken for one clock, and usually contradict each other.
+- **The request's own tree comes first.** A span that lacks its parent and calls nothing changes no other span's correction, provided the first root is another span and lasts at least 1 ms. A larger piece's calls count, but never so that fewer of a host's calls in the request's own tree fit.
 
 ## The critical path
 The path is found by walking back from the root's end, by the corrected times. Async work below the root is never on it.
@@ -118,7 +120,7 @@ These hold for every call of `push` and `flush` that returns. The claims are in 
 - Which trees have the same shape. A shape is a 64-bit hash, and the proofs hold for any hash.
 - That the right traces' shapes are recorded, kept or not.
 - That a span is a root only if its parent is missing or a cycle was cut there, which root is first, and the order of children.
-- Estimating skew. The proofs hold for any shifts, so a wrong estimate can give a wrong critical path. Requests with known skews test that calls end up inside their callers, to within 1 ms if times were rounded, and that right clocks stay still beside plainly wrong ones, and when calls run on after their callers fail.
+- Estimating skew. The proofs hold for any shifts, so a wrong estimate can give a wrong critical path. Requests with known skews test that calls end up inside their callers, to within 1 ms if times were rounded, and that right clocks stay still beside plainly wrong ones, and when calls run on after their callers fail. Others test that stray spans and pieces don't undo a correction.
 - That the order of arrival doesn't change a trace that has the same spans.
 - Which of the calls that end together is on the critical path. Whole paths are compared with a plain model.
 - A kept trace's Ending and IsWhole, which are compared with a plain model too.

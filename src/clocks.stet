@@ -14,6 +14,9 @@ pub data Shifts { by_clock: Map<Text, i128> = Map() }
 
 pub data Interval { start: UnixNanos, end: UnixNanos }
 
+// What some of a trace's calls say about its first `clock_count` clocks.
+data Evidence { gaps: [Gap], clock_count: Size }
+
 pub fn Shifts.of(spans: [Span], tree: Tree) -> Shifts {
   claim result.are_for(spans)
 
@@ -32,7 +35,13 @@ pub fn Shifts.of(spans: [Span], tree: Tree) -> Shifts {
 
   // Allowing for more rounding than any span lasted would hide all of a short trace's skew.
   slack = min(spans.map(span => span.duration()).max() else 0, max_rounding_nanos)
-  shifts = solve(find_gaps(spans, tree, clock_of, slack), names.size, slack)
+  own_gaps = find_gaps(own, spans, tree, clock_of, slack)
+  gaps = own_gaps + find_gaps(pieces, spans, tree, clock_of, slack)
+  shifts = solve(
+    Evidence { gaps, clock_count: names.size },
+    Evidence { gaps: own_gaps, clock_count: own.map(at => clock_of[at] + 1).max() else 0 },
+    slack,
+  )
 
   var by_clock = Map<Text, i128>()
   for name, clock in names {
@@ -55,10 +64,17 @@ fn moved(span: Span, shift: i128) -> Interval? {
   Interval { start: try span.start.checked_add(nanos), end: try span.end.checked_add(nanos) }
 }
 
-fn find_gaps(spans: [Span], tree: Tree, clock_of: [Size], slack: i128) -> List<Gap> {
+fn find_gaps(
+  callers: [Size],
+  spans: [Span],
+  tree: Tree,
+  clock_of: [Size],
+  slack: i128,
+) -> List<Gap> {
   var gaps = List<Gap>()
-  for above, parent in spans {
+  for above in callers {
     for below in tree.children[above] {
+      parent = spans[above]
       child = spans[below]
       (caller, callee) = (clock_of[above], clock_of[below])
       if caller == callee or not is_evidence(parent) or not is_evidence(child) { continue }
@@ -93,23 +109,51 @@ fn last_time_inside(parent: Span, child: Span, slack: i128) -> UnixNanos? {
   if gave_up { child.start } else { child.end }
 }
 
-// Makes the calls fit exactly if they can, or else to within the slack, or else guesses.
-fn solve(gaps: [Gap], clock_count: Size, slack: i128) -> List<i128> {
-  fit(gaps, clock_count)
-    else fit(gaps.map(gap => Gap { ..gap, nanos: gap.nanos - slack }), clock_count)
-    else estimate(gaps, clock_count)
+// Makes all the calls fit if they can, or else guesses. `own` is from the first root's tree alone.
+fn solve(all: Evidence, own: Evidence, slack: i128) -> List<i128> {
+  if all.fit(slack) is some(shifts) { return shifts }
+
+  guess = all.estimate([])
+  if own.gaps.size == all.gaps.size { return guess }
+
+  // The other pieces count toward the guess, unless that's worse for one of the request's clocks.
+  alone = own.fit(slack) else own.estimate([])
+  (with_pieces, without) = (own.misfits(guess, slack), own.misfits(alone, slack))
+  for clock, count in with_pieces {
+    if count > without[clock] { return all.estimate(alone) }
+  }
+
+  guess
 }
 
-// Guesses the shifts where no fit was found. It places each clock in turn, by its calls to and from
-// the clocks that have been placed.
-fn estimate(gaps: [Gap], clock_count: Size) -> List<i128> {
-  var gaps_of = List.filled(clock_count, List<Gap>())
-  for gap in gaps { gaps_of[max(gap.earlier, gap.later)].push(gap) }
+// Makes the calls fit exactly if they can, or else to within the slack.
+fn Evidence.fit(self, slack: i128) -> List<i128>? {
+  fit(@gaps, @clock_count)
+    else fit(@gaps.map(gap => Gap { ..gap, nanos: gap.nanos - slack }), @clock_count)
+}
 
-  var shifts = List<i128>()
-  for clock, own_gaps in gaps_of {
+// Returns how many of each clock's calls, in or out, would stick out by more than the slack.
+fn Evidence.misfits(self, shifts: [i128], slack: i128) -> List<Int> {
+  var counts = List.filled(@clock_count, 0)
+  for gap in @gaps {
+    if shifts[gap.earlier] + gap.nanos - slack <= shifts[gap.later] { continue }
+    counts[gap.earlier] += 1
+    counts[gap.later] += 1
+  }
+
+  counts
+}
+
+// Guesses the shifts that come after those in `placed`. It places each clock in turn, by its calls
+// to and from the clocks before it.
+fn Evidence.estimate(self, placed: [i128]) -> List<i128> {
+  var gaps_of = List.filled(@clock_count, List<Gap>())
+  for gap in @gaps { gaps_of[max(gap.earlier, gap.later)].push(gap) }
+
+  var shifts = copy placed
+  for clock in placed.size..@clock_count {
     var floors = List<i128>(), ceilings = List<i128>()
-    for gap in own_gaps {
+    for gap in gaps_of[clock] {
       if gap.later == clock {
         floors.push(shifts[gap.earlier] + gap.nanos)
       } else {
