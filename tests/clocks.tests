@@ -1,8 +1,9 @@
 // Pushes requests with timeouts and skewed clocks, and reads back their times and critical paths.
 // Times are in milliseconds from the request's start, and each service is its own host.
 
+import /src/policy { Reasons }
 import /src/samples { at_second, call, failed }
-import /src/settings { Settings }
+import /src/settings { Settings, SlowLimit }
 import /src/span { Span }
 import /src/trace { Trace }
 import /tracer { Assembler }
@@ -128,4 +129,21 @@ test "a piece's calls still correct the request's hosts, where its own calls all
   ]
 
   expect moves(spans) == ["bank 410-590", "mail 500-600", "mail 710-790"]
+}
+
+test "a request that reaches its own slow limit is kept, though a call seems to start before it" {
+  var assembler = Assembler.new(Settings {
+    slow_limits: [SlowLimit { service: "web", operation: "checkout", slow_after: 100ms }],
+    unusual_below: 0,
+    sample_per_million: 0,
+  })
+
+  took = each(150, 100, 99)
+  checkout = Span { ..timed(1, 0, "web", 0, took), operation: "checkout" }
+  _ = assembler.push([checkout, timed(2, 1, "db", -2990, -2900)], at_second(0))
+
+  slow_alone = Reasons { is_failed: false, is_slow: true, is_unusual: false, is_sampled: false }
+  expect assembler.push([], at_second(5)).kept.map(trace => trace.reasons)
+    == if took == 99 { [] } else { [slow_alone] }
+  expect assembler.stats().waiting_traces == 0
 }
