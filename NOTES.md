@@ -18,6 +18,7 @@
 8. The critical path never passes over a call for one that ended further from the moment that it has reached.
 9. When every clock is right, a call that began before its caller failed isn't moved for running on afterward.
 10. A stray span with no parent and no calls doesn't change how the rest of my request is corrected. That's provided the first root is another span, and lasts at least 1 ms.
+11. If a request reaches the slow limit that I set for its operation, I get its trace, whatever its clocks say. That's if any span that arrived before the decision reaches the first root's limit.
 
 ## Other rules
 - An error that arrives after its trace was dropped is dropped too, like any late span, and counted.

@@ -92,7 +92,8 @@ So if web calls db from 10 to 1510 ms, and then cache from 1509 by a clock that'
 These hold for every call of `push` and `flush` that returns. The claims are in tracer.stet.
 
 **Which traces are kept**
-- If an error arrives before its trace is decided, that trace is kept, whatever the limits on memory. So is a trace whose id is in the sample, or that has a span which reaches SlowAfter and every one of SlowLimits.
+- If an error arrives before its trace is decided, that trace is kept, whatever the limits on memory. So is a trace whose id is in the sample.
+- So is a trace if any span that arrived before its decision reaches its first root's own slow limit, whatever its clocks say. That root is a longest span that names no parent, or if there's none, a longest root (src/tree.stet).
 - A trace with no reason is dropped. A kept one is called failed, slow or sampled exactly if it is.
 - A kept trace is called unusual exactly if too few of the shapes that were recorded just before its own were the same. One that was cut short while it lacked a parent never is.
 - The sample depends only on the id and the rate, and a higher rate includes a lower one's sample.
@@ -116,10 +117,10 @@ These hold for every call of `push` and `flush` that returns. The claims are in 
 
 ## What's only tested
 - That the estimates cover real memory, as glibc counts it. hosts/go/memory_test.go does so for steady traffic of many sizes. test/live_memory.c does so for bursts and changing traffic, and leaves out the freed blocks that the allocator keeps. Both are skipped without glibc 2.33 or later.
-- That a trace is kept if it's only unusual, or reaches only its own root's slow limit.
+- That a trace is kept if it's only unusual.
 - Which trees have the same shape. A shape is a 64-bit hash, and the proofs hold for any hash.
 - That the right traces' shapes are recorded, kept or not.
-- That a span is a root only if its parent is missing or a cycle was cut there, which root is first, and the order of children.
+- That a span is a root only if its parent is missing or a cycle was cut there, which of two equally long roots is first, and the order of children.
 - Estimating skew. The proofs hold for any shifts, so a wrong estimate can give a wrong critical path. Requests with known skews test that calls end up inside their callers, to within 1 ms if times were rounded, and that right clocks stay still beside plainly wrong ones, and when calls run on after their callers fail. Others test that stray spans and pieces don't undo a correction.
 - That the order of arrival doesn't change a trace that has the same spans.
 - Which of the calls that end together is on the critical path. Whole paths are compared with a plain model.

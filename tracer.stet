@@ -10,12 +10,12 @@ import ./src/clocks { Shifts }
 import ./src/decisions { Decisions, Ledger }
 import ./src/node { Node }
 import ./src/pending { Ending }
-import ./src/policy { Reasons, is_always_slow, is_sampled }
+import ./src/policy { Reasons, is_always_slow, is_sampled, is_under_its_limit }
 import ./src/settings { Settings }
 import ./src/shape { History, shape_of }
 import ./src/span { Span, TraceId }
 import ./src/trace { Trace }
-import ./src/tree { Tree }
+import ./src/tree { Tree, first_root_of }
 
 // What the caller should store.
 pub data Output {
@@ -84,6 +84,9 @@ export fn Assembler.push(edit self, batch: [Span], now: Moment) -> Output {
     }
   }
 
+  // Nor is a trace dropped if any of its spans reaches its first root's own slow limit.
+  claim @drops_no_slow_trace(before, batch, result.kept)
+
   // A kept trace has all the spans that came in time for it, once each, and nothing else.
   claim every trace in result.kept {
     trace.is_sound() and trace.spans().all_distinct(span => span) and every span: Span {
@@ -135,6 +138,7 @@ export fn Assembler.flush(edit self) -> List<Trace> {
 
   claim @buffer.traces.is_empty() and @settings == before.settings
   claim @has_settled(before, result) and @has_let_go_of(result)
+  claim @drops_no_slow_trace(before, [], result)
   claim @has_compared_shapes(before, result)
   claim remembers(@decisions.ledger(), before.decisions, result)
   claim @forgets_only_for_room(before, [], result)
@@ -193,6 +197,7 @@ fn Assembler.decide_due(edit self, now: Moment?) -> List<Trace> {
   spec before = old self
 
   claim @has_settled(before, result) and @has_let_go_of(result)
+  claim @drops_no_slow_trace(before, [], result)
   claim every span: Span {
     if @buffer.holds(span) { before.buffer.holds(span) }
   }
@@ -210,6 +215,7 @@ fn Assembler.decide_due(edit self, now: Moment?) -> List<Trace> {
     // The claims hold after each trace, since a decision touches no other trace.
     invariant @has_settled(before, kept) and remembers(@decisions.ledger(), before.decisions, kept)
     invariant @has_let_go_of(kept) and @has_compared_shapes(before, kept)
+    invariant @drops_no_slow_trace(before, [], kept)
     invariant @has_made(@decisions.ledger(), before, [], kept)
     invariant @buffer.keeps_times_of(before.buffer)
 
@@ -267,6 +273,7 @@ fn Assembler.decide(edit self, id: TraceId, ending: Ending) -> Trace? {
     }
   }
 
+  claim result is not none or before.is_fast(id, [])
   claim @buffer.keeps_times_of(before.buffer)
   claim before.shapes.all.is_prefix_of(@shapes.all)
   claim if result is some(trace) {
@@ -292,6 +299,9 @@ fn Assembler.decide(edit self, id: TraceId, ending: Ending) -> Trace? {
   reasons = Reasons.of(closed.spans, closed.spans[tree.roots[0]], sightings, @settings)
   prove closed.spans[tree.roots[0]].trace_id == id
   if not reasons.any() {
+    prove first_root_of(closed.spans) == tree.roots[0]
+    prove closed.spans.sorted((a, b) => a.comes_before(b))
+    prove is_under_its_limit(closed.spans, @settings)
     @decisions.remember(id, :dropped)
     @counts.traces_dropped += 1
     return none

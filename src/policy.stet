@@ -3,6 +3,7 @@
 import splitmix
 import ./settings { PerMillion, Settings }
 import ./span { Span, TraceId }
+import ./tree { first_root_of }
 
 // Every reason that applies to a trace. It's kept if there's at least one.
 pub data Reasons { is_failed: Bool, is_slow: Bool, is_unusual: Bool, is_sampled: Bool }
@@ -50,6 +51,17 @@ pub spec fn Reasons.are_true_of(self, spans: [Span], root: Span, settings: Setti
 pub spec fn is_always_slow(span: Span, settings: Settings) -> Bool {
   lasts(span, settings.slow_after)
     and every own in settings.slow_limits { lasts(span, own.slow_after) }
+}
+
+// These are a trace's spans in their order, and none reaches its first root's slow limit.
+pub spec fn is_under_its_limit(spans: [Span], settings: Settings) -> Bool {
+  opaque
+
+  spans.all_distinct(span => span)
+    and spans.sorted((a, b) => a.comes_before(b))
+    and first_root_of(spans) is some(root)
+    and root < spans.size
+    and every span in spans { not lasts(span, limit_for(spans[root], settings)) }
 }
 
 spec fn lasts(span: Span, limit: Duration) -> Bool {

@@ -13,6 +13,29 @@ spec fn Assembler.is_in_time(self, span: Span, batch: [Span]) -> Bool {
   @buffer.holds(span) or (batch.has(span) and not @decisions.by_trace.has(span.trace_id))
 }
 
+// Of the trace's spans that came in time, none reaches its first root's slow limit.
+spec fn Assembler.is_fast(self, id: TraceId, batch: [Span]) -> Bool {
+  any spans: List<Span> {
+    is_under_its_limit(spans, @settings) and every span: Span {
+      spans.has(span) == (span.trace_id == id and @is_in_time(span, batch))
+    }
+  }
+}
+
+// Each trace is still waiting, or has just been kept, or isn't slow.
+spec fn Assembler.drops_no_slow_trace(
+  self,
+  before: Assembler,
+  batch: [Span],
+  kept: [Trace],
+) -> Bool {
+  every id: TraceId {
+    if before.is_open(id, batch) {
+      @buffer.traces.has(id) or (any trace in kept { trace.id == id }) or before.is_fast(id, batch)
+    }
+  }
+}
+
 spec fn has_span(traces: [Trace], span: Span) -> Bool {
   any trace in traces { trace.has(span) }
 }

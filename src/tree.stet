@@ -16,6 +16,13 @@ pub data Tree {
 pub fn Tree.of(spans: [Span]) -> Tree {
   claim is_tree_of(spans, result.roots, result.children)
 
+  // The first root is the longest span that names no parent, or else the longest root.
+  claim every span in spans {
+    if span.parent_id is none { ranks_as_high(spans[result.roots[0]], span) }
+  }
+
+  claim every root in result.roots { ranks_as_high(spans[result.roots[0]], spans[root]) }
+
   var parents = find_parents(spans)
   break_cycles(edit parents)
 
@@ -101,6 +108,14 @@ fn break_cycles(edit parents: [Size?]) {
   }
 
   proof climbs_end_at_roots(parents, climbed_from, unclimbed)
+}
+
+// Only claims call this. To them, the result is none if the call wouldn't return.
+pub fn first_root_of(spans: [Span]) -> Size? { Tree.of(spans).roots.first() }
+
+spec fn ranks_as_high(first: Span, other: Span) -> Bool {
+  if (first.parent_id is none) != (other.parent_id is none) { return first.parent_id is none }
+  first.end - first.start >= other.end - other.start
 }
 
 // A walk down from the roots finds every span exactly once, and finds a child only below a span

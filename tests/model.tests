@@ -1,8 +1,8 @@
 // Runs the assembler beside a slow model that keeps one plain list of spans and scans it.
 
 import /src/pending { Ending }
-import /src/samples { at_second, call, in_trace }
-import /src/settings { Settings }
+import /src/samples { Service, at_second, call, in_trace }
+import /src/settings { Settings, SlowLimit }
 import /src/span { Span }
 import /src/trace { Trace }
 import /tracer { Assembler }
@@ -129,4 +129,41 @@ test "under any limits, each error is stored or counted" (steps: List<Step>, lim
   errors = stored.filter(span => span.is_error)
   expect Set.of(errors).size == errors.size
   expect errors.size + assembler.stats().counts.late_errors_dropped == sent
+}
+
+data Timed { parent: Few, service: Service, start: Few, micros: Few }
+
+// The claims leave open which spans are roots, and which of two equally long ones is first.
+test "a trace is kept exactly if a span reaches its first root's own limit" (
+  sent: List<Timed>,
+  limits: [Few; 4],
+  has_memory: Bool,
+) {
+  var assembler = Assembler.new(Settings {
+    max_bytes: if has_memory { 1 << 40 } else { 0 },
+    slow_after: Int(limits[0]) * 1us,
+    slow_limits: [Service.cart, :stock, :bank].map(it => SlowLimit {
+      service: it.name,
+      operation: "get",
+      slow_after: Int(limits[Int(it)]) * 1us,
+    }),
+    unusual_below: 0,
+    sample_per_million: 0,
+  })
+
+  // The ids count from 2, and no span is its own ancestor. A parent of 1 never comes.
+  var spans = List<Span>()
+  for at, it in sent.first_items(5) {
+    (id, start) = (u64(at + 2), Int(it.start) * 1000)
+    spans.push(call(id, it.parent % id, start, start + Int(it.micros) * 1000, it.service.name))
+  }
+
+  whole = spans.filter(span => span.parent_id is none)
+  roots = if whole.is_empty() { spans.filter(span => span.parent_id == 1) } else { whole }
+  first = roots.min_by(span => (span.start - span.end, span.start, span.id)) else return
+  limit = Int(limits[Int(sent[Int(first.id) - 2].service)]) * 1000
+
+  kept = assembler.push(spans, at_second(0)).kept + assembler.flush()
+  expect kept.map(trace => trace.nodes[trace.roots[0]].span)
+    == if spans.any(span => span.end - span.start >= limit) { [first] } else { [] }
 }
