@@ -2,10 +2,6 @@
 
 ## Open questions about the spec
 - **Which wins, if a piece without a parent contradicts the request's own calls?** No contradictory call is to be set aside, yet a piece mustn't keep a host from being placed by its calls in the request's own tree. The second is taken to win where they clash, as the rule on pieces below says. So one call in that tree can outweigh many in a piece.
-- **Should MaxBytes also cover freed memory that the allocator keeps?** Rule 7 is taken to be about what the waiting spans hold, so the process can be well over it (README.md, Memory). Calling the library without a heap gives freed blocks straight back to malloc, but was 15 to 30% slower, and would leak an Assembler whose call failed.
-- **Does a call that took no time compete for the critical path?** It could never be charged anything, and could push off a call that did take time. So a call with no time left once it's cut to fit its caller is ignored, even if it ended nearest.
-- **Where does a call go that's really longer than its caller, if its clock is far off?** Its start goes to the middle of the caller, which is then charged for the first half. Lining up their starts would suit a client's span that timed out, but not a call that was made late.
-- **Should a span whose start was never set count as work?** Its start of 0 is taken as 1970, so it makes its trace slow, and can take the critical path from its caller's start to its own end. Ignoring it would drop such traces, and hide the broken sender.
 
 ## Rules that must always hold
 1. If a request failed, and the error arrived before its trace was decided, I get that trace, however short memory was.

@@ -65,7 +65,7 @@ A *shape* is the tree of services and operations, whatever the order of the call
 ## Memory
 Sizes are estimates of the worst case: 1,280 bytes a trace, 600 a span, and its texts and payload as the allocator may round them up. With MaxBytes full of the benchmark's requests, they really took 0.6 times that setting.
 
-**The limits don't cap the process,** so leave room for these:
+**The limits don't cap the process.** MaxBytes and MaxDecisionBytes limit what's held, and not freed memory that the allocator keeps. So leave room for these:
 - A whole batch goes in before anything is decided, and the output is built besides. The allocator may keep that memory for reuse, so keep batches small next to MaxBytes.
 - It also keeps freed blocks of up to 1 KB by their size. When payloads slowly grew from 0 to 3 KB, it came to hold about 3 times MaxBytes. When kept traces gave way to dropped ones, it held about 1.4 times MaxDecisionBytes.
 - The last ShapeWindow shapes count toward neither limit.
@@ -75,10 +75,12 @@ Each host's clock is shifted so that its calls fit inside their callers. NOTES.m
 - **A timeout isn't taken for skew.** A failed call that starts inside its failed caller may end after it. The price is that a clock that's a little ahead may go uncorrected, if only such calls show it.
 - **If calls contradict each other, the trace's clocks get a best guess.** No call is set aside as the wrong one, so some may stick out, a right clock may move, and a wrong one may stay. **So set Host on every span.** Replicas that share only a service's name are taken for one clock, and usually contradict each other.
 - **The request's own tree comes first.** A span that lacks its parent and calls nothing changes no other span's correction, provided the first root is another span and lasts at least 1 ms. A larger piece's calls count, but never so that fewer of a host's calls in the request's own tree fit.
+- **Where a call goes is a guess, if it's longer than its caller and its clock is far off.** It starts in the caller's middle, so the caller is charged for the first half.
+- **A span whose start was never set is taken as written,** as starting in 1970. It's no evidence of skew, but it makes its trace slow and can take the critical path, which shows you the broken sender.
 
 ## The critical path
 The path is found by walking back from the root's end, by the corrected times. Async work below the root is never on it.
-- Calls are cut to fit their caller, and the one that ended last is on the path.
+- Calls are cut to fit their caller, and the one that ended last is on the path. A call with no time left once it's cut doesn't compete, even if it ended nearest.
 - The path has then reached that call's start. Of the caller's awaited calls that began before that moment, it takes the one that ended nearest to it, before or after.
 - If that one ended after the moment, it's on the path up to the moment, and its own calls are cut to fit. The walk goes on from its start. The span's own times don't change.
 - The caller's own start competes like a call's end. If it wins, the remaining time is the caller's.
