@@ -94,6 +94,13 @@ func TestHugeTraces(t *testing.T) {
 		"fan":    func(id uint64) uint64 { return min(id-1, 1) },
 		"cycle":  func(id uint64) uint64 { return id%size + 1 },
 		"pieces": func(id uint64) uint64 { return id + size },
+		// The request's own span has half of the spans below it, and a piece has the rest.
+		"halves": func(id uint64) uint64 {
+			if id == size/2 {
+				return size + 1
+			}
+			return id - 1
+		},
 	} {
 		t.Run(name, func(t *testing.T) {
 			random := rand.New(rand.NewPCG(1, 2))
