@@ -1,7 +1,7 @@
 # Notes
 
 ## Open questions about the spec
-- **Which wins, if a piece without a parent contradicts the request's own calls?** No contradictory call is to be set aside, yet a piece mustn't keep a host from being placed by its calls in the request's own tree. The second is taken to win where they clash, as the rule on pieces below says. So one call in that tree can outweigh many in a piece.
+- **Should an operation that slowly outgrows MaxLearnedBytes displace others on its way?** One that can't fit by itself is to displace none, but an operation is charged for the times that it has so far. So if a full window is too large for the limit, a busy operation displaces others while it still fits, and is then forgotten and starts again. A list is learned a time at a time, so the same happens there. Charging for a full window from the start would stop that, but rare operations would then cost as much as busy ones.
 
 ## Rules that must always hold
 1. If a request failed, and the error arrived before its trace was decided, I get that trace, however short memory was.
@@ -15,6 +15,9 @@
 9. When every clock is right, a call that began before its caller failed isn't moved for running on afterward.
 10. A stray span with no parent and no calls doesn't change how the rest of my request is corrected. That's provided the first root is another span, and lasts at least 1 ms.
 11. If a request reaches the slow limit that I set for its operation, I get its trace, whatever its clocks say. That's if any span that arrived before the decision reaches the first root's limit.
+12. A request that's an outlier when it's decided is always kept, even if memory forces it out, and no other is called one.
+13. What's learned never takes more memory than I allowed, once a call has returned, however many operations there are.
+14. Given the old assembler's list and settings, a new one finds the same outliers among new requests as the old one would have.
 
 ## Other rules
 - An error that arrives after its trace was dropped is dropped too, like any late span, and counted.
@@ -34,5 +37,8 @@
 - If a trace's calls contradict each other by more than rounding, or its thousands of clocks would take too long to place, each clock gets a best guess. Some calls may then stick out, and a right clock may move.
 - The calls in pieces without parents count toward that guess. But if that would leave any host with fewer of its calls in the first root's tree fitting, that tree's hosts are placed by its calls alone, and the pieces' other hosts after them.
 - A late span gets the shift that its host had in the kept trace, or none if that host wasn't in it.
+- Traces that one call decides are judged and teach one at a time, in the order in which they were due, and then by id. Operations are forgotten after each one, so batching changes nothing.
+- Being judged doesn't keep an operation from being forgotten. Only teaching does.
+- If a list names an operation twice, the later times follow the earlier ones. An entry with no times is ignored. A negative time gets the list refused even if it wouldn't have been learned.
 - Durations in the settings, and the time of a push, count in whole microseconds.
 - When the small collector is told to stop, it reads no more, and handles what it has read. It logs and skips a line that was cut short, and prints a name that has control characters in quotes.
