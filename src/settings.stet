@@ -2,6 +2,7 @@
 
 pub type Wait = Duration where it >= 0s, "a wait can't be negative"
 pub type PerMillion = Int where 0 <= it <= 1_000_000, "a share must be from 0 to 1,000,000"
+pub type PerMille = Int where 0 <= it <= 1000, "a share must be from 0 to 1,000"
 
 // Replaces `slow_after` for the requests that begin with one operation.
 pub data SlowLimit { service: Text, operation: Text, slow_after: Wait }
@@ -27,4 +28,14 @@ pub data Settings {
   shape_window: Size = 100_000,
   // How many trace ids in a million are in the sample.
   sample_per_million: PerMillion = 10_000,
+  // How many times each operation remembers. With 0, nothing is learned.
+  learn_window: Size = 1000,
+  // An operation is judged once it has this many times, or a full window.
+  learn_after: Size = 100,
+  // An operation's limit is the time that this many in a thousand of its times are within.
+  limit_per_mille: PerMille = 990,
+  // A request is an outlier if it exceeds its operation's limit by more than this.
+  outlier_margin: Wait = 1ms,
+  // The memory for what's learned. The operation that was last taught longest ago goes first.
+  max_learned_bytes: Size = 16 << 20,
 }
