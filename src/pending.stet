@@ -37,7 +37,7 @@ pub fn bytes_for(span: Span) -> Int {
 }
 
 // The allocator rounds a small block up by as much as half, and a very large one to whole pages.
-fn padded(size: Size) -> Int { size + min(size / 2, 256) + size / 32 }
+pub fn padded(size: Size) -> Int { size + min(size / 2, 256) + size / 32 }
 
 pub fn Pending.new(now: Moment) -> Pending {
   claim result.spans.is_empty() and result.first_seen == now and result.last_seen == now

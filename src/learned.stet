@@ -1,0 +1,107 @@
+// Learns how long each operation's requests usually take, within a limit on memory.
+
+import sorted { SortedMap }
+import ./pending { padded }
+import ./settings { Settings }
+import ./window { Nanos, Usual, Window }
+
+// The most that an operation takes besides its names and times, and that a time takes. That's when
+// their tables are at their emptiest.
+const operation_overhead = 600
+const time_bytes = 34
+
+pub data Name { service: Text, operation: Text }
+
+// What's been learned about one operation, as plain data. Its times are oldest first.
+pub data Listing { name: Name, times: List<Nanos>, usual: Usual? = none }
+
+type Operation { name: Name, window: Window }
+
+pub type Learned {
+  pub readonly bytes: Int = 0,
+  // Each operation, by the turn in which it was last taught. The boxes keep it cheap to move one.
+  by_turn: SortedMap<Int, Box<Operation>> = SortedMap.new(),
+  turns: Map<Name, Int> = Map(),
+  next_turn: Int = 0,
+  // The most operations that `turns` has held since it was last shrunk.
+  peak: Size = 0,
+}
+
+// This mustn't depend on anything that a listing leaves out, or a restart would change what's
+// forgotten. The names are held twice.
+pub fn bytes_for(name: Name, times: Size) -> Int {
+  names = padded(name.service.size) + padded(name.operation.size)
+  operation_overhead + 2 * names + times * time_bytes
+}
+
+fn Operation.bytes(self) -> Int { bytes_for(@name, @window.size()) }
+
+pub fn Learned.new() -> Learned { Learned {} }
+
+pub fn Learned.size(self) -> Size { @turns.size }
+
+// Returns what a request would be judged by, or none if its operation isn't judged.
+pub fn Learned.usual(self, name: Name, settings: Settings) -> Usual? {
+  operation = @by_turn.get(try @turns.get(name)) else panic("every turn has its operation")
+  operation.window.usual(settings)
+}
+
+// Lists the operations in the order in which they'd be forgotten.
+pub fn Learned.list(self, settings: Settings) -> List<Listing> {
+  @by_turn.iter().map((_, it) => Listing {
+    name: it.name,
+    times: it.window.list(),
+    usual: it.window.usual(settings),
+  })
+}
+
+pub fn Learned.teach(edit self, name: Name, time: Nanos, settings: Settings) {
+  if not is_learnable(name, settings) { return }
+
+  var operation = @remove(name) else Box.of(Operation { name, window: Window.new() })
+  operation.window.add(time, settings.learn_window)
+
+  // One that can't fit by itself is left out, and displaces nothing.
+  room = settings.max_learned_bytes - operation.bytes()
+  if room >= 0 {
+    @trim(room)
+    @add(operation)
+  }
+
+  // An operation's estimate only pays for so much empty table.
+  @peak = max(@peak, @turns.size)
+  if @turns.size < @peak - @peak / 4 {
+    @turns.shrink_to_fit()
+    @peak = @turns.size
+  }
+}
+
+fn is_learnable(name: Name, settings: Settings) -> Bool {
+  settings.learn_window > 0
+    and not settings.slow_limits.any(
+      it => it.service == name.service and it.operation == name.operation
+    )
+}
+
+fn Learned.remove(edit self, name: Name) -> Box<Operation>? {
+  turn = try @turns.swap_remove(name)
+  operation = @by_turn.remove(turn) else panic("every turn has its operation")
+  @bytes -= operation.bytes()
+  operation
+}
+
+// Forgets the operations that were last taught longest ago, until the rest fit.
+fn Learned.trim(edit self, max_bytes: Size) {
+  while @bytes > max_bytes {
+    oldest = @by_turn.pop_first() else panic("only operations take memory")
+    @turns.swap_remove(oldest.value.name)
+    @bytes -= oldest.value.bytes()
+  }
+}
+
+fn Learned.add(edit self, take operation: Box<Operation>) {
+  @bytes += operation.bytes()
+  @turns[operation.name] = @next_turn
+  _ = @by_turn.put(@next_turn, operation)
+  @next_turn += 1
+}
