@@ -8,6 +8,7 @@ part src/terms
 import ./src/buffer { Buffer, Closed }
 import ./src/clocks { Shifts }
 import ./src/decisions { Decisions, Ledger }
+import ./src/learned { Learned, Listing }
 import ./src/node { Node }
 import ./src/pending { Ending }
 import ./src/policy { Reasons, is_always_slow, is_sampled, is_under_its_limit }
@@ -46,6 +47,8 @@ pub data Stats {
   waiting_bytes: Int,
   decisions: Int,
   decision_bytes: Int,
+  learned_operations: Int,
+  learned_bytes: Int,
 }
 
 pub type Assembler {
@@ -53,6 +56,7 @@ pub type Assembler {
   buffer: Buffer,
   decisions: Decisions,
   shapes: History,
+  learned: Learned,
   counts: Counts = Counts {},
 }
   // A trace isn't judged again while its decision is remembered.
@@ -68,6 +72,7 @@ export fn Assembler.new(settings: Settings) -> Assembler {
     buffer: Buffer.new(),
     decisions: Decisions.new(),
     shapes: History.new(settings.shape_window),
+    learned: Learned.new(),
   }
 }
 
@@ -146,6 +151,9 @@ export fn Assembler.flush(edit self) -> List<Trace> {
   @decide_due(none)
 }
 
+// Lists what's been learned, in the order in which the operations would be forgotten.
+export fn Assembler.list_learned(self) -> List<Listing> { @learned.list(@settings) }
+
 export fn Assembler.stats(self) -> Stats {
   Stats {
     counts: @counts,
@@ -153,6 +161,8 @@ export fn Assembler.stats(self) -> Stats {
     waiting_bytes: @buffer.bytes,
     decisions: @decisions.by_trace.size,
     decision_bytes: @decisions.bytes,
+    learned_operations: @learned.size(),
+    learned_bytes: @learned.bytes,
   }
 }
 
@@ -296,8 +306,10 @@ fn Assembler.decide(edit self, id: TraceId, ending: Ending) -> Trace? {
     none
   }
 
-  reasons = Reasons.of(closed.spans, closed.spans[tree.roots[0]], sightings, @settings)
-  prove closed.spans[tree.roots[0]].trace_id == id
+  root = closed.spans[tree.roots[0]]
+  usual = @learned.observe(root, closed.spans.any(span => span.is_error), @settings)
+  reasons = Reasons.of(closed.spans, root, sightings, usual, @settings)
+  prove root.trace_id == id
   if not reasons.any() {
     prove first_root_of(closed.spans) == tree.roots[0]
     prove closed.spans.sorted((a, b) => a.comes_before(b))
@@ -310,7 +322,7 @@ fn Assembler.decide(edit self, id: TraceId, ending: Ending) -> Trace? {
   shifts = Shifts.of(closed.spans, tree)
   @decisions.remember(id, :kept(Box.of(shifts)))
   @counts.traces_kept += 1
-  Trace.assemble(closed, tree, shifts, reasons)
+  Trace.assemble(closed, tree, shifts, reasons, usual)
 }
 
 // A trace that was cut off partway has an accidental shape. Calling those unusual would flood the

@@ -3,6 +3,7 @@
 import sorted { SortedMap }
 import ./pending { padded }
 import ./settings { Settings }
+import ./span { Span }
 import ./window { Nanos, Usual, Window }
 
 // The most that an operation takes besides its names and times, and that a time takes. That's when
@@ -41,7 +42,7 @@ pub fn Learned.new() -> Learned { Learned {} }
 pub fn Learned.size(self) -> Size { @turns.size }
 
 // Returns what a request would be judged by, or none if its operation isn't judged.
-pub fn Learned.usual(self, name: Name, settings: Settings) -> Usual? {
+fn Learned.usual(self, name: Name, settings: Settings) -> Usual? {
   operation = @by_turn.get(try @turns.get(name)) else panic("every turn has its operation")
   operation.window.usual(settings)
 }
@@ -55,7 +56,19 @@ pub fn Learned.list(self, settings: Settings) -> List<Listing> {
   })
 }
 
-pub fn Learned.teach(edit self, name: Name, time: Nanos, settings: Settings) {
+// Returns what a trace is judged by, which is from before its own time was learned.
+pub fn Learned.observe(edit self, root: Span, has_error: Bool, settings: Settings) -> Usual? {
+  if not times_a_request(root) { return none }
+
+  name = Name { service: root.service, operation: root.operation }
+  usual = @usual(name, settings)
+  if not has_error { @teach(name, root.end - root.start, settings) }
+  usual
+}
+
+fn times_a_request(root: Span) -> Bool { root.parent_id is none and 0 < root.start <= root.end }
+
+fn Learned.teach(edit self, name: Name, time: Nanos, settings: Settings) {
   if not is_learnable(name, settings) { return }
 
   var operation = @remove(name) else Box.of(Operation { name, window: Window.new() })

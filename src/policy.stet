@@ -4,26 +4,45 @@ import splitmix
 import ./settings { PerMillion, Settings }
 import ./span { Span, TraceId }
 import ./tree { first_root_of }
+import ./window { Usual }
 
 // Every reason that applies to a trace. It's kept if there's at least one.
-pub data Reasons { is_failed: Bool, is_slow: Bool, is_unusual: Bool, is_sampled: Bool }
+pub data Reasons {
+  is_failed: Bool,
+  is_slow: Bool,
+  is_unusual: Bool,
+  is_sampled: Bool,
+  is_outlier: Bool,
+}
 
 // `sightings` is how many recent traces had this one's shape, or none if its shape isn't known.
-pub fn Reasons.of(spans: [Span], root: Span, sightings: Int?, settings: Settings) -> Reasons {
+// `usual` is what's been learned of its operation, or none if it isn't judged by that.
+pub fn Reasons.of(
+  spans: [Span],
+  root: Span,
+  sightings: Int?,
+  usual: Usual?,
+  settings: Settings,
+) -> Reasons {
   claim result.are_true_of(spans, root, settings)
   claim result.is_unusual == (sightings is some(count) and count < settings.unusual_below)
 
   // Durations are the same on every clock, so skew can't make a trace look slow.
-  limit = i128(slow_limit(root, settings).micros()) * 1000
+  limit = nanos(slow_limit(root, settings))
   Reasons {
     is_failed: spans.any(span => span.is_error),
     is_slow: spans.any(span => span.duration() >= limit),
     is_unusual: sightings is some(count) and count < settings.unusual_below,
     is_sampled: is_sampled(root.trace_id, settings.sample_per_million),
+    is_outlier: usual is some(it) and root.duration() > it.limit + nanos(settings.outlier_margin),
   }
 }
 
-pub fn Reasons.any(self) -> Bool { @is_failed or @is_slow or @is_unusual or @is_sampled }
+pub fn Reasons.any(self) -> Bool {
+  @is_failed or @is_slow or @is_unusual or @is_sampled or @is_outlier
+}
+
+fn nanos(duration: Duration) -> i128 { i128(duration.micros()) * 1000 }
 
 fn slow_limit(root: Span, settings: Settings) -> Duration {
   claim result == limit_for(root, settings)
@@ -91,10 +110,12 @@ pub proof fn sample_is_repeatable(
   b: [Span],
   seen_a: Int?,
   seen_b: Int?,
+  usual_a: Usual?,
+  usual_b: Usual?,
   settings: Settings,
 ) {
   require a.size > 0, b.size > 0, a[0].trace_id == b[0].trace_id
 
-  claim Reasons.of(a, a[0], seen_a, settings).is_sampled
-    == Reasons.of(b, b[0], seen_b, settings).is_sampled
+  claim Reasons.of(a, a[0], seen_a, usual_a, settings).is_sampled
+    == Reasons.of(b, b[0], seen_b, usual_b, settings).is_sampled
 }

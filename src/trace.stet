@@ -12,10 +12,13 @@ import ./settings { Settings }
 import ./shape { Shape, shape_of_spans, sightings_in }
 import ./span { Span, TraceId }
 import ./tree { Tree, is_tree_of, order_is_ignored }
+import ./window { Usual }
 
 pub data Trace {
   id: TraceId,
   reasons: Reasons,
+  // What the request's time was judged by, or none if it wasn't judged.
+  usual: Usual?,
   ending: Ending,
   // False if some span names a parent that never arrived.
   is_whole: Bool,
@@ -31,11 +34,12 @@ pub fn Trace.assemble(
   take tree: Tree,
   shifts: Shifts,
   reasons: Reasons,
+  usual: Usual?,
 ) -> Trace {
   require tree.roots.size > 0, tree.roots[0] < closed.spans.size
   proved require is_tree_of(closed.spans, tree.roots, tree.children)
 
-  claim result.id == (old closed).id and result.reasons == reasons
+  claim result.id == (old closed).id and result.reasons == reasons and result.usual == usual
   claim result.roots == (old tree).roots
   claim result.ending == (old closed).ending and result.is_whole == (old closed).is_whole
   claim result.nodes.map(node => node.span) == (old closed).spans
@@ -59,7 +63,7 @@ pub fn Trace.assemble(
     nodes.map(node => node.children),
   )
   path = critical_path(nodes, tree.roots[0])
-  Trace { id, reasons, ending, is_whole, nodes, roots: tree.roots, critical_path: path }
+  Trace { id, reasons, usual, ending, is_whole, nodes, roots: tree.roots, critical_path: path }
 }
 
 // No span's duration has changed, each node is found once below the roots, and the critical path
@@ -93,7 +97,11 @@ pub spec fn Trace.is_shifted_by(self, shifts: Shifts) -> Bool {
 pub spec fn Trace.has_true_reasons(self, settings: Settings) -> Bool {
   opaque
 
-  (@reasons.is_failed or @reasons.is_slow or @reasons.is_unusual or @reasons.is_sampled)
+  (@reasons.is_failed
+      or @reasons.is_slow
+      or @reasons.is_unusual
+      or @reasons.is_sampled
+      or @reasons.is_outlier)
     and @roots.size > 0
     and @roots[0] < @nodes.size
     and @reasons.are_true_of(@spans(), @spans()[@roots[0]], settings)

@@ -12,8 +12,15 @@ test "children and the critical path go by the corrected times" {
 
   tree = Tree.of(spans)
   closed = Closed { id: trace_id(1), spans, ending: :quiet, is_whole: true }
-  reasons = Reasons { is_failed: false, is_slow: false, is_unusual: true, is_sampled: false }
-  trace = Trace.assemble(closed, tree, Shifts.of(spans, tree), reasons)
+  reasons = Reasons {
+    is_failed: false,
+    is_slow: false,
+    is_unusual: true,
+    is_sampled: false,
+    is_outlier: false,
+  }
+
+  trace = Trace.assemble(closed, tree, Shifts.of(spans, tree), reasons, none)
 
   expect trace.nodes[2] == Node { span: spans[2], start: 1055, end: 1085 }
   expect trace.nodes.map(node => node.children) == [[3, 1], [4, 2], [], [], []]

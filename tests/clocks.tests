@@ -142,7 +142,14 @@ test "a request that reaches its own slow limit is kept, though a call seems to 
   checkout = Span { ..timed(1, 0, "web", 0, took), operation: "checkout" }
   _ = assembler.push([checkout, timed(2, 1, "db", -2990, -2900)], at_second(0))
 
-  slow_alone = Reasons { is_failed: false, is_slow: true, is_unusual: false, is_sampled: false }
+  slow_alone = Reasons {
+    is_failed: false,
+    is_slow: true,
+    is_unusual: false,
+    is_sampled: false,
+    is_outlier: false,
+  }
+
   expect assembler.push([], at_second(5)).kept.map(trace => trace.reasons)
     == if took == 99 { [] } else { [slow_alone] }
   expect assembler.stats().waiting_traces == 0

@@ -1,0 +1,145 @@
+// Requests that are slow for their operation. Times are in milliseconds.
+
+import /src/learned { Listing, Name }
+import /src/policy { Reasons }
+import /src/samples { at_second, call, failed, in_trace }
+import /src/settings { Settings, SlowLimit }
+import /src/span { Span }
+import /src/trace { Trace }
+import /src/window { Usual }
+import /tracer { Assembler }
+
+const ms = 1_000_000
+
+const small = Settings {
+  learn_window: 10,
+  learn_after: 5,
+  limit_per_mille: 800,
+  unusual_below: 0,
+  sample_per_million: 0,
+}
+
+const no_reason = Reasons {
+  is_failed: false,
+  is_slow: false,
+  is_unusual: false,
+  is_sampled: false,
+  is_outlier: false,
+}
+
+const outlier = Reasons { ..no_reason, is_outlier: true }
+
+fn checkout(time: Int) -> Span {
+  Span { ..call(1, 0, ms, ms + time * ms, "web"), operation: "checkout" }
+}
+
+fn db_call(parent: u64, time: Int) -> Span { call(2, parent, ms, ms + time * ms, "db") }
+
+fn usual(median: Int, limit: Int) -> Usual? { Usual { median: median * ms, limit: limit * ms } }
+
+fn listing(times: List<Int>, by: Usual?, operation: Str = "checkout") -> Listing {
+  Listing {
+    name: Name { service: "web", operation },
+    times: times.map(time => time * ms),
+    usual: by,
+  }
+}
+
+// Pushes these spans as a new trace. Its id is the number of spans that came before it.
+fn Assembler.start(edit self, spans: List<Span>) -> List<Trace> {
+  id = u64(@stats().counts.spans_pushed)
+  @push(spans.map(span => in_trace(id, span)), at_second(0)).kept
+}
+
+fn verdicts(kept: List<Trace>) -> List<(Reasons, Usual?)> { kept.map(it => (it.reasons, it.usual)) }
+
+// Has one new trace decided.
+fn Assembler.send(edit self, spans: List<Span>) -> List<(Reasons, Usual?)> {
+  verdicts(@start(spans) + @flush())
+}
+
+fn after_five(settings: Settings = small) -> Assembler {
+  var assembler = Assembler.new(settings)
+  for time in [30, 10, 50, 20, 40] { expect assembler.send([checkout(time)]) == [] }
+  assembler
+}
+
+test "a request has to exceed the limit by more than the margin, to the nanosecond" {
+  var assembler = after_five(), other = after_five()
+  expect assembler.send([checkout(41)]) == []
+  expect other.send([Span { ..checkout(41), start: ms - 1 }]) == [(outlier, usual(30, 40))]
+}
+
+test "an outlier is kept with its late spans, and then teaches its time" {
+  var assembler = after_five()
+  expect assembler.send([checkout(42)]) == [(outlier, usual(30, 40))]
+
+  late = in_trace(5, each(db_call(1, 7), checkout(42)))
+  expect assembler.push([late], at_second(9)).late.map(node => node.span) == [late]
+  expect assembler.flush() == []
+  expect assembler.list_learned() == [listing([30, 10, 50, 20, 40, 42], usual(30, 42))]
+}
+
+test "a lasting slowdown becomes usual, even if one flush decides it all" {
+  is_one_flush = each(false, true)
+  var assembler = after_five(), kept = List<Trace>()
+  for sent in 1..=10 {
+    kept += assembler.start([checkout(200)])
+    if sent == 10 or not is_one_flush { kept += assembler.flush() }
+  }
+
+  expect kept.map(trace => trace.id.low) == [5, 6]
+  expect verdicts(kept) == [(outlier, usual(30, 40)), (outlier, usual(30, 50))]
+  expect assembler.list_learned() == [listing(List.filled(10, 200), usual(200, 200))]
+}
+
+test "failed and slow requests are judged, and the failed ones teach nothing" {
+  var assembler = after_five()
+  expect assembler.send([failed(checkout(900))])
+    == [(Reasons { ..outlier, is_failed: true }, usual(30, 40))]
+  expect assembler.send([checkout(5), failed(db_call(1, 2))])
+    == [(Reasons { ..no_reason, is_failed: true }, usual(30, 40))]
+  expect assembler.send([checkout(1500)]) == [(Reasons { ..outlier, is_slow: true }, usual(30, 40))]
+  expect assembler.list_learned() == [listing([30, 10, 50, 20, 40, 1500], usual(30, 50))]
+}
+
+test "only the time of a request's own root is judged and learned" {
+  var assembler = after_five()
+  for root in [
+    Span { ..checkout(500), parent_id: 9 },
+    Span { ..checkout(500), start: 0, end: 500 * ms },
+    checkout(-1),
+  ] {
+    expect assembler.send([root]) == []
+    expect assembler.send([failed(root)]) == [(Reasons { ..no_reason, is_failed: true }, none)]
+  }
+
+  expect assembler.send([Span { ..checkout(500), operation: "search" }]) == []
+  expect assembler.send([checkout(20), Span { ..db_call(1, 900), is_async: true }]) == []
+  expect assembler.list_learned()
+    == [listing([500], none, "search"), listing([30, 10, 50, 20, 40, 20], usual(20, 40))]
+}
+
+test "an outlier that memory forces out in pieces is kept, and teaches" {
+  var assembler = after_five(Settings { ..small, max_bytes: 0 })
+  [trace] = assembler.start([checkout(100), db_call(9, 300)]) else panic("expected one trace")
+  expect trace.reasons == outlier and not trace.is_whole and trace.ending == :memory_pressure
+  expect assembler.list_learned() == [listing([30, 10, 50, 20, 40, 100], usual(30, 50))]
+}
+
+test "an operation with a slow limit of its own is never learned or judged" {
+  own = SlowLimit { service: "web", operation: "checkout", slow_after: 100ms }
+  var assembler = after_five(Settings { ..small, slow_limits: [own] })
+  expect assembler.send([checkout(99)]) == []
+  expect assembler.send([checkout(100)]) == [(Reasons { ..no_reason, is_slow: true }, none)]
+  expect assembler.list_learned() == []
+}
+
+test "the longest time and the widest margin don't overflow" {
+  outlier_margin = each(1ms, Duration.from_ms(Int.max_value()))
+  var assembler = Assembler.new(Settings { ..small, learn_after: 1, outlier_margin })
+  longest = Span { ..checkout(0), start: 1, end: Int.max_value() }
+  (slow, time) = (Reasons { ..no_reason, is_slow: true }, Int.max_value() - 1)
+  expect assembler.send([longest]) == [(slow, none)]
+  expect assembler.send([longest]) == [(slow, Usual { median: time, limit: time })]
+}
