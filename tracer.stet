@@ -8,7 +8,7 @@ part src/terms
 import ./src/buffer { Buffer, Closed }
 import ./src/clocks { Shifts }
 import ./src/decisions { Decisions, Ledger }
-import ./src/learned { Learned, Listing }
+import ./src/learned { Learned, Listing, NegativeTime }
 import ./src/node { Node }
 import ./src/pending { Ending }
 import ./src/policy { Reasons, is_always_slow, is_sampled, is_under_its_limit }
@@ -153,6 +153,11 @@ export fn Assembler.flush(edit self) -> List<Trace> {
 
 // Lists what's been learned, in the order in which the operations would be forgotten.
 export fn Assembler.list_learned(self) -> List<Listing> { @learned.list(@settings) }
+
+// Replaces all that's been learned with a list's names and times, under this assembler's settings.
+export fn Assembler.replace_learned(edit self, list: [Listing]) fails NegativeTime {
+  @learned = Learned.of(list, @settings)
+}
 
 export fn Assembler.stats(self) -> Stats {
   Stats {

@@ -16,6 +16,9 @@ pub data Name { service: Text, operation: Text }
 // What's been learned about one operation, as plain data. Its times are oldest first.
 pub data Listing { name: Name, times: List<Nanos>, usual: Usual? = none }
 
+// A list was refused for a negative time in the listing at this position.
+pub data NegativeTime { at: Size }
+
 type Operation { name: Name, window: Window }
 
 pub type Learned {
@@ -38,6 +41,18 @@ pub fn bytes_for(name: Name, times: Size) -> Int {
 fn Operation.bytes(self) -> Int { bytes_for(@name, @window.size()) }
 
 pub fn Learned.new() -> Learned { Learned {} }
+
+// Learns a list's times in its order, as if from requests.
+pub fn Learned.of(list: [Listing], settings: Settings) -> Learned {
+  if list.find_where(it => it.times.any(time => time < 0)) is some(at) { fail NegativeTime { at } }
+
+  var learned = Learned.new()
+  for listing in list {
+    for time in listing.times { learned.teach(listing.name, time, settings) }
+  }
+
+  learned
+}
 
 pub fn Learned.size(self) -> Size { @turns.size }
 

@@ -1,6 +1,6 @@
 // Requests that are slow for their operation. Times are in milliseconds.
 
-import /src/learned { Listing, Name }
+import /src/learned { Listing, Name, NegativeTime }
 import /src/policy { Reasons }
 import /src/samples { at_second, call, failed, in_trace }
 import /src/settings { Settings, SlowLimit }
@@ -45,6 +45,8 @@ fn listing(times: List<Int>, by: Usual?, operation: Str = "checkout") -> Listing
   }
 }
 
+const saved: List<Listing> = [listing([30, 10, 50, 20, 40, 42], usual(30, 42))]
+
 // Pushes these spans as a new trace. Its id is the number of spans that came before it.
 fn Assembler.start(edit self, spans: List<Span>) -> List<Trace> {
   id = u64(@stats().counts.spans_pushed)
@@ -77,7 +79,7 @@ test "an outlier is kept with its late spans, and then teaches its time" {
   late = in_trace(5, each(db_call(1, 7), checkout(42)))
   expect assembler.push([late], at_second(9)).late.map(node => node.span) == [late]
   expect assembler.flush() == []
-  expect assembler.list_learned() == [listing([30, 10, 50, 20, 40, 42], usual(30, 42))]
+  expect assembler.list_learned() == saved
 }
 
 test "a lasting slowdown becomes usual, even if one flush decides it all" {
@@ -133,6 +135,9 @@ test "an operation with a slow limit of its own is never learned or judged" {
   expect assembler.send([checkout(99)]) == []
   expect assembler.send([checkout(100)]) == [(Reasons { ..no_reason, is_slow: true }, none)]
   expect assembler.list_learned() == []
+
+  assembler.replace_learned(saved)
+  expect assembler.list_learned() == []
 }
 
 test "the longest time and the widest margin don't overflow" {
@@ -142,4 +147,55 @@ test "the longest time and the widest margin don't overflow" {
   (slow, time) = (Reasons { ..no_reason, is_slow: true }, Int.max_value() - 1)
   expect assembler.send([longest]) == [(slow, none)]
   expect assembler.send([longest]) == [(slow, Usual { median: time, limit: time })]
+}
+
+test "a new assembler judges by the list that it's given" {
+  var assembler = Assembler.new(small)
+  assembler.replace_learned(saved)
+  if each(false, true) {
+    expect assembler.send([checkout(43)]) == []
+  } else {
+    expect assembler.send([checkout(44)]) == [(outlier, usual(30, 42))]
+  }
+}
+
+test "a list is learned under the new settings, and one with a negative time changes nothing" {
+  var assembler = Assembler.new(Settings { ..small, learn_window: 3 })
+  assembler.replace_learned(saved)
+  expect assembler.list_learned() == [listing([20, 40, 42], usual(40, 42))]
+
+  expect assembler.replace_learned([
+    listing([5], none, "search"),
+    listing([5, -1], none),
+  ]) fails NegativeTime { at: 1 }
+  expect assembler.list_learned() == [listing([20, 40, 42], usual(40, 42))]
+}
+
+test "a negative time is refused even if learning is off" {
+  var assembler = Assembler.new(Settings { learn_window: 0 })
+  expect assembler.replace_learned([listing([-1], none)]) fails NegativeTime { at: 0 }
+}
+
+test "only a list's names and times are read, and it may name an operation twice or with no times" {
+  var assembler = after_five()
+  assembler.replace_learned([
+    listing([1, 0], usual(-7, 7), "search"),
+    listing([2], none, "login"),
+    listing([3], none, "search"),
+    listing([], none, "login"),
+    listing([], usual(7, 7)),
+  ])
+
+  expect assembler.list_learned()
+    == [listing([2], none, "login"), listing([1, 0, 3], none, "search")]
+}
+
+test "replacing what's learned leaves waiting traces, decisions and shapes alone" {
+  var assembler = Assembler.new(Settings { ..small, unusual_below: 1 })
+  expect assembler.send([checkout(44)]) == [(Reasons { ..no_reason, is_unusual: true }, none)]
+  expect assembler.start([checkout(44)]) == []
+
+  assembler.replace_learned(saved)
+  expect assembler.push([in_trace(0, db_call(1, 7))], at_second(0)).late.size == 1
+  expect verdicts(assembler.flush()) == [(outlier, usual(30, 42))]
 }
