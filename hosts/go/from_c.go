@@ -76,6 +76,13 @@ var endings = [...]Ending{
 	C.tracer_Ending_flushed:         Flushed,
 }
 
+func usualFromC(usual *C.tracer_UsualOrNone) *Usual {
+	if !usual.is_some {
+		return nil
+	}
+	return &Usual{Median: time.Duration(usual.value.median), Limit: time.Duration(usual.value.limit)}
+}
+
 func traceFromC(trace *C.tracer_Trace) Trace {
 	nodes := nodesFromC(&trace.nodes)
 	var path []Segment
@@ -89,7 +96,9 @@ func traceFromC(trace *C.tracer_Trace) Trace {
 			IsSlow:    bool(trace.reasons.is_slow),
 			IsUnusual: bool(trace.reasons.is_unusual),
 			IsSampled: bool(trace.reasons.is_sampled),
+			IsOutlier: bool(trace.reasons.is_outlier),
 		},
+		Usual:        usualFromC(&trace.usual),
 		Ending:       endings[trace.ending],
 		IsWhole:      bool(trace.is_whole),
 		Nodes:        nodes,
@@ -119,6 +128,11 @@ func settingsFromC(s *C.tracer_Settings) Settings {
 		UnusualBelow:     int64(s.unusual_below),
 		ShapeWindow:      int64(s.shape_window),
 		SamplePerMillion: int64(s.sample_per_million),
+		LearnWindow:      int64(s.learn_window),
+		LearnAfter:       int64(s.learn_after),
+		LimitPerMille:    int64(s.limit_per_mille),
+		OutlierMargin:    time.Duration(s.outlier_margin) * time.Microsecond,
+		MaxLearnedBytes:  int64(s.max_learned_bytes),
 	}
 }
 
@@ -136,5 +150,7 @@ func statsFromC(s *C.tracer_Stats) Stats {
 		WaitingBytes:      int64(s.waiting_bytes),
 		Decisions:         int64(s.decisions),
 		DecisionBytes:     int64(s.decision_bytes),
+		LearnedOperations: int64(s.learned_operations),
+		LearnedBytes:      int64(s.learned_bytes),
 	}
 }

@@ -112,6 +112,11 @@ func (a *arena) settings(s Settings) C.tracer_Settings {
 		unusual_below:      C.int64_t(s.UnusualBelow),
 		shape_window:       C.int64_t(s.ShapeWindow),
 		sample_per_million: C.int64_t(s.SamplePerMillion),
+		learn_window:       C.int64_t(s.LearnWindow),
+		learn_after:        C.int64_t(s.LearnAfter),
+		limit_per_mille:    C.int64_t(s.LimitPerMille),
+		outlier_margin:     C.tracer_Duration(s.OutlierMargin.Microseconds()),
+		max_learned_bytes:  C.int64_t(s.MaxLearnedBytes),
 	}
 	result.slow_limits.data, result.slow_limits.size = unsafe.SliceData(limits), C.size_t(len(limits))
 	return result

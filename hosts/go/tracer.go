@@ -87,6 +87,11 @@ func (s Settings) check() (err error) {
 	within("UnusualBelow", s.UnusualBelow, maxSize)
 	within("ShapeWindow", s.ShapeWindow, maxSize)
 	within("SamplePerMillion", s.SamplePerMillion, 1_000_000)
+	within("LearnWindow", s.LearnWindow, maxSize)
+	within("LearnAfter", s.LearnAfter, maxSize)
+	within("LimitPerMille", s.LimitPerMille, 1000)
+	within("OutlierMargin", int64(s.OutlierMargin), math.MaxInt64)
+	within("MaxLearnedBytes", s.MaxLearnedBytes, maxSize)
 	for i, limit := range s.SlowLimits {
 		within(fmt.Sprintf("SlowLimits[%d].SlowAfter", i), int64(limit.SlowAfter), math.MaxInt64)
 	}

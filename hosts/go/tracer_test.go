@@ -71,6 +71,8 @@ func TestDefaultSettings(t *testing.T) {
 		QuietAfter: 5 * time.Second, GiveUpAfter: time.Minute, MaxAge: 10 * time.Minute,
 		MaxBytes: 256 << 20, MaxTraceBytes: 16 << 20, MaxDecisionBytes: 64 << 20,
 		SlowAfter: time.Second, UnusualBelow: 3, ShapeWindow: 100_000, SamplePerMillion: 10_000,
+		LearnWindow: 1000, LearnAfter: 100, LimitPerMille: 990, OutlierMargin: time.Millisecond,
+		MaxLearnedBytes: 16 << 20,
 	})
 }
 
@@ -107,6 +109,13 @@ func TestABadSettingIsRefused(t *testing.T) {
 		"MaxBytes":         {MaxBytes: -1},
 		"SamplePerMillion": {SamplePerMillion: 1_000_001},
 		"SlowLimits[0]":    {SlowLimits: []SlowLimit{{SlowAfter: -time.Second}}},
+		"LearnWindow":      {LearnWindow: -1},
+		"LearnAfter":       {LearnAfter: -1},
+		"LimitPerMille":    {LimitPerMille: -1},
+		"OutlierMargin":    {OutlierMargin: -1},
+		"MaxLearnedBytes":  {MaxLearnedBytes: -1},
+
+		"LimitPerMille can't be over 1000": {LimitPerMille: 1001},
 	} {
 		if _, err := New(settings); err == nil || !strings.Contains(err.Error(), field) {
 			t.Errorf("a bad %s gave %v", field, err)

@@ -35,7 +35,11 @@ type Segment struct {
 }
 
 // Reasons has every reason for which a trace was kept.
-type Reasons struct{ IsFailed, IsSlow, IsUnusual, IsSampled bool }
+type Reasons struct{ IsFailed, IsSlow, IsUnusual, IsSampled, IsOutlier bool }
+
+// Usual is what an operation's learned times say of it. A request is an outlier if it exceeds Limit
+// by more than OutlierMargin.
+type Usual struct{ Median, Limit time.Duration }
 
 // Ending says why a trace stopped waiting for more spans.
 type Ending string
@@ -52,6 +56,7 @@ const (
 type Trace struct {
 	ID           TraceID
 	Reasons      Reasons
+	Usual        *Usual // what the request's time was judged by, or nil if it wasn't judged
 	Ending       Ending
 	IsWhole      bool      // false if some span names a parent that never arrived
 	Nodes        []Node    // every span
@@ -84,6 +89,11 @@ type Settings struct {
 	UnusualBelow     int64
 	ShapeWindow      int64
 	SamplePerMillion int64
+	LearnWindow      int64
+	LearnAfter       int64
+	LimitPerMille    int64
+	OutlierMargin    time.Duration
+	MaxLearnedBytes  int64
 }
 
 // Stats has what an Assembler has done since it was made, and what it holds now.
@@ -97,6 +107,7 @@ type Stats struct {
 	TracesDropped     int64
 	TracesForcedOut   int64 // cut short by a limit on memory, whether kept or not
 
-	WaitingTraces, WaitingBytes int64
-	Decisions, DecisionBytes    int64
+	WaitingTraces, WaitingBytes     int64
+	Decisions, DecisionBytes        int64
+	LearnedOperations, LearnedBytes int64
 }

@@ -46,6 +46,27 @@ func TestTheSample(t *testing.T) {
 	}
 }
 
+func TestAJudgedTraceIsPrintedWithItsMedianAndLimit(t *testing.T) {
+	var input strings.Builder
+	send := func(trace int, took time.Duration, isError bool) {
+		fmt.Fprintf(&input, `{"trace":"%032x","id":1,"start":1,"end":%d,"error":%t}`+"\n", trace, 1+took, isError)
+	}
+	for trace := range 100 {
+		send(trace, time.Duration(trace/50)*40*time.Millisecond, false)
+	}
+	send(0xaa, time.Millisecond, true)
+	send(0xbb, 900*time.Millisecond, false)
+
+	got := collectAll(t, input.String())
+	for _, want := range []string{
+		"): unusual\n", "): failed, median 0s, limit 40ms\n", "): outlier, median 0s, limit 40ms\n",
+	} {
+		if !strings.Contains(got, want) {
+			t.Errorf("%q isn't in:\n%s", want, got)
+		}
+	}
+}
+
 func TestABadLineIsReportedAndSkipped(t *testing.T) {
 	var logged strings.Builder
 	log.SetOutput(&logged)

@@ -29,9 +29,10 @@ func store(out io.Writer, output tracer.Output) error {
 
 func printTrace(page io.Writer, trace tracer.Trace) {
 	reasons := trace.Reasons
-	fmt.Fprintf(page, "trace %x (%s):%s%s%s%s%s\n", trace.ID, trace.Ending,
+	fmt.Fprintf(page, "trace %x (%s):%s%s%s%s%s%s%s\n", trace.ID, trace.Ending,
 		when(reasons.IsFailed, " failed"), when(reasons.IsSlow, " slow"), when(reasons.IsUnusual, " unusual"),
-		when(reasons.IsSampled, " sampled"), when(!trace.IsWhole, ", incomplete"))
+		when(reasons.IsSampled, " sampled"), when(reasons.IsOutlier, " outlier"),
+		when(!trace.IsWhole, ", incomplete"), describeUsual(trace.Usual))
 
 	critical := map[*tracer.Node]time.Duration{}
 	for _, segment := range trace.CriticalPath {
@@ -48,6 +49,13 @@ func printTrace(page io.Writer, trace tracer.Trace) {
 		}
 	}
 	printNodes(trace.Roots, 1)
+}
+
+func describeUsual(usual *tracer.Usual) string {
+	if usual == nil {
+		return ""
+	}
+	return fmt.Sprintf(", median %v, limit %v", usual.Median, usual.Limit)
 }
 
 func describe(node *tracer.Node) string {
