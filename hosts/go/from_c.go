@@ -115,6 +115,25 @@ func tracesFromC(list *C.tracer_TraceList) (traces []Trace) {
 	return traces
 }
 
+func listingsFromC(list *C.tracer_ListingList) []Listing {
+	items := view(&list.data, list.size)
+	listings := make([]Listing, len(items))
+	for i := range items {
+		item := &items[i]
+		times := make([]time.Duration, item.times.size)
+		for j, took := range view(&item.times.data, item.times.size) {
+			times[j] = time.Duration(took)
+		}
+		listings[i] = Listing{
+			Service:   textFromC(&item.name.service),
+			Operation: textFromC(&item.name.operation),
+			Times:     times,
+			Usual:     usualFromC(&item.usual),
+		}
+	}
+	return listings
+}
+
 // settingsFromC leaves out SlowLimits, of which the defaults have none.
 func settingsFromC(s *C.tracer_Settings) Settings {
 	return Settings{

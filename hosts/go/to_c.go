@@ -92,6 +92,20 @@ func (a *arena) spans(spans []Span) C.tracer_SpanSlice {
 	return C.tracer_SpanSlice{data: unsafe.SliceData(items), size: C.size_t(len(items))}
 }
 
+// listings leaves out Usual, which the library doesn't read.
+func (a *arena) listings(list []Listing) C.tracer_ListingSlice {
+	items := reserve[C.tracer_Listing](a, len(list))
+	for i, listing := range list {
+		times := reserve[C.int64_t](a, len(listing.Times))
+		for j, took := range listing.Times {
+			times[j] = C.int64_t(took)
+		}
+		items[i].name = C.tracer_Name{service: a.text(listing.Service), operation: a.text(listing.Operation)}
+		items[i].times.data, items[i].times.size = unsafe.SliceData(times), C.size_t(len(times))
+	}
+	return C.tracer_ListingSlice{data: unsafe.SliceData(items), size: C.size_t(len(items))}
+}
+
 func (a *arena) settings(s Settings) C.tracer_Settings {
 	limits := reserve[C.tracer_SlowLimit](a, len(s.SlowLimits))
 	for i, limit := range s.SlowLimits {

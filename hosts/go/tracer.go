@@ -14,6 +14,7 @@ import (
 	"runtime"
 	"sync"
 	"time"
+	"unsafe"
 )
 
 // Go's cache doesn't look at an archive in LDFLAGS. Embedding it makes each new build count.
@@ -24,6 +25,9 @@ var _ string
 // ErrClosed is returned by an Assembler that has been closed.
 var ErrClosed = errors.New("tracer: the assembler is closed")
 
+// ErrNegativeTime is wrapped by the error for a list that ReplaceLearned refuses.
+var ErrNegativeTime = errors.New("tracer: a learned time can't be negative")
+
 // state is kept in C's memory. The library holds pointers to its heap, and Go's collector mustn't
 // see the results, whose empty lists needn't have valid pointers.
 type state struct {
@@ -32,6 +36,8 @@ type state struct {
 	settings  C.tracer_Settings
 	output    C.tracer_Output
 	stats     C.tracer_Stats
+	learned   C.tracer_ListingList
+	replaced  C.tracer_NothingOrNegativeTime
 }
 
 func newState() *state { return &allocate[state](1)[0] }
@@ -100,8 +106,8 @@ func (s Settings) check() (err error) {
 
 // Assembler holds the undecided traces. Any number of goroutines may use it, and they take turns.
 //
-// Apart from ErrClosed, its methods fail only if the machine runs out of memory or the library has
-// a bug. What it held is then lost, and each later call returns the same error.
+// Apart from ErrClosed and ErrNegativeTime, its methods fail only if the machine runs out of memory
+// or the library has a bug. What it held is then lost, and each later call returns the same error.
 type Assembler struct {
 	mutex  sync.Mutex
 	thread *thread
@@ -177,6 +183,41 @@ func (a *Assembler) Flush() (kept []Trace, err error) {
 		return C.tracer_try_drop_TraceList(&s.heap, &s.output.kept)
 	})
 	return kept, err
+}
+
+// ListLearned returns what's been learned, in the order in which the operations would be forgotten.
+func (a *Assembler) ListLearned() (list []Listing, err error) {
+	err = a.use(func(s *state) C.tracer_TryStatus {
+		status := C.tracer_try_Assembler_list_learned(&s.heap, &s.assembler, &s.learned)
+		if status != C.tracer_RETURNED {
+			return status
+		}
+		list = listingsFromC(&s.learned)
+		return C.tracer_try_drop_ListingList(&s.heap, &s.learned)
+	})
+	return list, err
+}
+
+// ReplaceLearned forgets all that's been learned, and learns the list's times in order, as if from
+// requests. It keeps no reference to the list. If a time is negative, it changes nothing.
+func (a *Assembler) ReplaceLearned(list []Listing) error {
+	var memory arena
+	defer memory.free()
+	listings := memory.listings(list)
+
+	var refusal error
+	err := a.use(func(s *state) C.tracer_TryStatus {
+		status := C.tracer_try_Assembler_replace_learned(&s.heap, &s.assembler, listings, &s.replaced)
+		if status == C.tracer_RETURNED && s.replaced.kind == C.tracer_NothingOrNegativeTime_failed {
+			bad := list[(*C.tracer_NegativeTime)(unsafe.Pointer(&s.replaced.anon0)).at]
+			refusal = fmt.Errorf("%w, as one of %q %q is", ErrNegativeTime, bad.Service, bad.Operation)
+		}
+		return status
+	})
+	if err != nil {
+		return err
+	}
+	return refusal
 }
 
 // Stats returns the numbers that a collector should export as metrics.

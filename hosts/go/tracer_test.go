@@ -177,4 +177,6 @@ func TestAClosedAssemblerRefusesCalls(t *testing.T) {
 	_, pushErr := assembler.Push(nil, noon)
 	_, flushErr := assembler.Flush()
 	expect(t, errors.Is(pushErr, ErrClosed) && errors.Is(flushErr, ErrClosed), true)
+	_, listErr := assembler.ListLearned()
+	expect(t, errors.Is(listErr, ErrClosed) && errors.Is(assembler.ReplaceLearned(nil), ErrClosed), true)
 }

@@ -70,6 +70,13 @@ type Output struct {
 	Late []Node  // spans of traces that were kept earlier, corrected as those were
 }
 
+// Listing is what's been learned about one operation. It's plain data, which can be stored as JSON.
+type Listing struct {
+	Service, Operation string
+	Times              []time.Duration // oldest first
+	Usual              *Usual          // nil until the operation has enough times to be judged
+}
+
 // SlowLimit replaces SlowAfter for the requests that begin with one operation.
 type SlowLimit struct {
 	Service, Operation string
