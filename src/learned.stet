@@ -7,9 +7,9 @@ import ./span { Span }
 import ./window { Nanos, Usual, Window }
 
 // The most that an operation takes besides its names and times, and that a time takes. That's when
-// their tables are at their emptiest.
-const operation_overhead = 600
-const time_bytes = 34
+// their tables are at their emptiest. test/live_memory.c holds these against real memory.
+const operation_overhead = 1024
+const time_bytes = 36
 
 pub data Name { service: Text, operation: Text }
 

@@ -10,6 +10,9 @@ cc -I $built test/live_memory.c $built/tracer_rt.c $built/tracer_try.c $built/li
   -o tmp/live_memory
 tmp/live_memory
 
+# glibc counts the freed blocks in its thread cache as in use, which would swamp these small limits.
+GLIBC_TUNABLES=glibc.malloc.tcache_count=0 tmp/live_memory learning
+
 cd hosts/go
 go vet ./...
 go test -count=1 ./...

@@ -106,7 +106,7 @@ func TestABusyOperationOutlastsAFloodOfOthers(t *testing.T) {
 		list, stats := must(assembler.ListLearned()), must(assembler.Stats())
 		expect(t, slices.ContainsFunc(list, func(l Listing) bool { return l.Operation == "GET /1" }), false)
 		expect(t, stats.LearnedOperations, int64(len(list)))
-		expect(t, limit-1000 < stats.LearnedBytes && stats.LearnedBytes <= limit, true)
+		expect(t, limit-1100 < stats.LearnedBytes && stats.LearnedBytes <= limit, true) // no room for another
 		if limit > 0 {
 			expectOutlier(t, kept, Usual{30 * ms, 30 * ms})
 		} else {

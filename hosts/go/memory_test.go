@@ -18,7 +18,7 @@ type meter struct {
 
 func measure(t *testing.T, change func(*Settings)) *meter {
 	assembler := open(t, func(s *Settings) {
-		s.MaxBytes, s.MaxDecisionBytes, s.ShapeWindow = 0, 0, 0
+		s.MaxBytes, s.MaxDecisionBytes, s.MaxLearnedBytes, s.ShapeWindow = 0, 0, 0, 0
 		change(s)
 	})
 	baseline, isKnown := malloc.InUse()
@@ -116,6 +116,25 @@ func TestDecisionsTakeNoMoreRealMemoryThanAllowed(t *testing.T) {
 				stats = m.send(1+8/len(spans), spans)
 				m.expectWithin(t, limit)
 				m.expectEstimate(t, stats.DecisionBytes)
+			}
+		})
+	}
+}
+
+func TestWhatIsLearnedTakesNoMoreRealMemoryThanAllowed(t *testing.T) {
+	const limit = 4 << 20
+	for _, size := range []struct{ name, times int }{{1, 1}, {17, 9}, {513, 1}, {17, 65}, {17, 513}, {17, 1100}} {
+		t.Run(fmt.Sprint(size), func(t *testing.T) {
+			m := measure(t, func(s *Settings) { s.MaxLearnedBytes = limit })
+			name := strings.Repeat("a", size.name)
+
+			// It fills up, and then every operation is replaced.
+			for n, stats := int64(0), (Stats{}); n <= 2*stats.LearnedOperations; n++ {
+				for left := size.times; left > 0; left -= 50 {
+					stats = m.send(min(left, 50), []Span{{Service: name, Operation: fmt.Sprint(name, n), Start: 1, End: 1}})
+				}
+				m.expectWithin(t, limit)
+				m.expectEstimate(t, stats.LearnedBytes)
 			}
 		})
 	}
