@@ -1,10 +1,12 @@
 // Learns how long each operation's requests usually take, within a limit on memory.
 
-import sorted { SortedMap }
+part learning_rules, proofs/learned
+
+import sorted { Entry, SortedMap }
 import ./pending { padded }
 import ./settings { Settings }
 import ./span { Span }
-import ./window { Nanos, Usual, Window }
+import ./window { Nanos, Usual, Window, is_usual_for, latest }
 
 // The most that an operation takes besides its names and times, and that a time takes. That's when
 // their tables are at their emptiest. test/live_memory.c holds these against real memory.
@@ -30,6 +32,12 @@ pub type Learned {
   // The most operations that `turns` has held since it was last shrunk.
   peak: Size = 0,
 }
+  claim @by_turn.is_valid()
+    and @bytes == total_bytes(@by_turn.entries().map(entry => entry.value.record()))
+  claim every entry in @by_turn.entries() {
+    entry.key < @next_turn and @turns.get(entry.value.name) == entry.key
+  }
+  claim every name, turn in @turns { @by_turn.get(turn) is some(it) and it.name == name }
 
 // This mustn't depend on anything that a listing leaves out, or a restart would change what's
 // forgotten. The names are held twice.
@@ -38,17 +46,52 @@ pub fn bytes_for(name: Name, times: Size) -> Int {
   operation_overhead + 2 * names + times * time_bytes
 }
 
-fn Operation.bytes(self) -> Int { bytes_for(@name, @window.size()) }
+fn Operation.bytes(self) -> Int {
+  claim result == @record().bytes()
 
-pub fn Learned.new() -> Learned { Learned {} }
+  bytes_for(@name, @window.size())
+}
+
+spec fn Operation.record(self) -> Record { Record { name: @name, times: @window.times() } }
+
+pub spec fn Learned.records(self) -> [Record] {
+  opaque
+
+  @by_turn.entries().map(entry => entry.value.record())
+}
+
+pub fn Learned.new() -> Learned {
+  claim result.records() == []
+
+  Learned {}
+}
 
 // Learns a list's times in its order, as if from requests.
 pub fn Learned.of(list: [Listing], settings: Settings) -> Learned {
+  claim fails == any it in list {
+    any time in it.times { time < 0 }
+  }
+
+  claim if succeeds {
+    result.records() == after_list(records_in(list), settings)
+      and are_possible(result.records(), settings)
+  }
+
   if list.find_where(it => it.times.any(time => time < 0)) is some(at) { fail NegativeTime { at } }
 
   var learned = Learned.new()
-  for listing in list {
-    for time in listing.times { learned.teach(listing.name, time, settings) }
+  for at, listing in list {
+    invariant learned.records() == after_list(records_in(list)[..at], settings)
+    invariant are_possible(learned.records(), settings)
+
+    spec earlier = learned.records()
+    for count, time in listing.times {
+      invariant learned.records()
+        == after_times(earlier, listing.name, listing.times[..count], settings)
+      invariant are_possible(learned.records(), settings)
+
+      learned.teach(listing.name, time, settings)
+    }
   }
 
   learned
@@ -58,12 +101,17 @@ pub fn Learned.size(self) -> Size { @turns.size }
 
 // Returns what a request would be judged by, or none if its operation isn't judged.
 fn Learned.usual(self, name: Name, settings: Settings) -> Usual? {
+  claim is_usual_for(result, times_of(@records(), name), settings)
+
   operation = @by_turn.get(try @turns.get(name)) else panic("every turn has its operation")
   operation.window.usual(settings)
 }
 
 // Lists the operations in the order in which they'd be forgotten.
 pub fn Learned.list(self, settings: Settings) -> List<Listing> {
+  claim records_in(result) == @records()
+  claim every it in result { is_usual_for(it.usual, it.times, settings) }
+
   @by_turn.iter().map((_, it) => Listing {
     name: it.name,
     times: it.window.list(),
@@ -73,6 +121,12 @@ pub fn Learned.list(self, settings: Settings) -> List<Listing> {
 
 // Returns what a trace is judged by, which is from before its own time was learned.
 pub fn Learned.observe(edit self, root: Span, has_error: Bool, settings: Settings) -> Usual? {
+  proved require are_possible(@records(), settings)
+
+  claim judges((old self).records(), root, result, settings)
+  claim @records() == after_trace((old self).records(), root, has_error, settings)
+  claim are_possible(@records(), settings)
+
   if not times_a_request(root) { return none }
 
   name = Name { service: root.service, operation: root.operation }
@@ -84,6 +138,12 @@ pub fn Learned.observe(edit self, root: Span, has_error: Bool, settings: Setting
 fn times_a_request(root: Span) -> Bool { root.parent_id is none and 0 < root.start <= root.end }
 
 fn Learned.teach(edit self, name: Name, time: Nanos, settings: Settings) {
+  proved require are_possible(@records(), settings) and time >= 0
+
+  claim @records() == after_time((old self).records(), name, time, settings)
+  claim are_possible(@records(), settings)
+
+  proof stays_possible(@records(), name, time, settings)
   if not is_learnable(name, settings) { return }
 
   var operation = @remove(name) else Box.of(Operation { name, window: Window.new() })
@@ -112,6 +172,13 @@ fn is_learnable(name: Name, settings: Settings) -> Bool {
 }
 
 fn Learned.remove(edit self, name: Name) -> Box<Operation>? {
+  claim @records() == others((old self).records(), name) and not @turns.has(name)
+  claim if result is some(it) {
+    it.name == name and it.window.times() == times_of((old self).records(), name)
+  } else {
+    times_of((old self).records(), name) == []
+  }
+
   turn = try @turns.swap_remove(name)
   operation = @by_turn.remove(turn) else panic("every turn has its operation")
   @bytes -= operation.bytes()
@@ -120,7 +187,12 @@ fn Learned.remove(edit self, name: Name) -> Box<Operation>? {
 
 // Forgets the operations that were last taught longest ago, until the rest fit.
 fn Learned.trim(edit self, max_bytes: Size) {
+  claim @records() == newest_within((old self).records(), max_bytes)
+  claim every name, _ in @turns { (old @turns).has(name) }
+
   while @bytes > max_bytes {
+    invariant newest_within(@records(), max_bytes) == newest_within((old self).records(), max_bytes)
+
     oldest = @by_turn.pop_first() else panic("only operations take memory")
     @turns.swap_remove(oldest.value.name)
     @bytes -= oldest.value.bytes()
@@ -128,8 +200,13 @@ fn Learned.trim(edit self, max_bytes: Size) {
 }
 
 fn Learned.add(edit self, take operation: Box<Operation>) {
+  proved require not @turns.has(operation.name)
+
+  claim @records() == (old self).records() + [(old operation).record()]
+
   @bytes += operation.bytes()
   @turns[operation.name] = @next_turn
+  proof goes_last(@by_turn.entries(), Entry { key: @next_turn, value: operation })
   _ = @by_turn.put(@next_turn, operation)
   @next_turn += 1
 }
