@@ -3,20 +3,23 @@
 // The caller owns the network, the storage and the clock. It pushes spans as they arrive, and
 // stores whatever comes back.
 
-part src/terms
+part src/terms, src/outlier_terms
 
 import ./src/buffer { Buffer, Closed }
 import ./src/clocks { Shifts }
 import ./src/decisions { Decisions, Ledger }
-import ./src/learned { Learned, Listing, NegativeTime }
+import ./src/learned {
+  Learned, Listing, NegativeTime, Record, after_list, after_trace, are_possible, judges, records_in,
+}
 import ./src/node { Node }
 import ./src/pending { Ending }
-import ./src/policy { Reasons, is_always_slow, is_sampled, is_under_its_limit }
+import ./src/policy { Reasons, is_always_slow, is_outlier, is_sampled, is_under_its_limit }
 import ./src/settings { Settings }
 import ./src/shape { History, shape_of }
 import ./src/span { Span, TraceId }
 import ./src/trace { Trace }
 import ./src/tree { Tree, first_root_of }
+import ./src/window { Usual, is_usual_for }
 
 // What the caller should store.
 pub data Output {
@@ -58,15 +61,21 @@ pub type Assembler {
   shapes: History,
   learned: Learned,
   counts: Counts = Counts {},
+  // The traces that the latest push or flush decided, in order.
+  just_decided: ProofOnly<List<Decided>> = proof_only([]),
 }
   // A trace isn't judged again while its decision is remembered.
   claim every id, _ in @buffer.traces { not @decisions.by_trace.has(id) }
   claim @shapes.capacity == @settings.shape_window
   claim @buffer.has_deadlines(@settings)
+  claim are_possible(@learned.records(), @settings)
+  claim @learned.bytes <= @settings.max_learned_bytes
 
 export fn default_settings() -> Settings { Settings {} }
 
 export fn Assembler.new(settings: Settings) -> Assembler {
+  claim result.settings == settings and result.learned.records() == []
+
   Assembler {
     settings,
     buffer: Buffer.new(),
@@ -91,6 +100,11 @@ export fn Assembler.push(edit self, batch: [Span], now: Moment) -> Output {
 
   // Nor is a trace dropped if any of its spans reaches its first root's own slow limit.
   claim @drops_no_slow_trace(before, batch, result.kept)
+
+  // Each decided trace is judged and then teaches. Every outlier is kept, and no other is called
+  // one.
+  claim @lists_what_it_decided(before, batch) and @has_learned_in_turn(before)
+  claim has_the_outliers(result.kept, @just_decided, @settings)
 
   // A kept trace has all the spans that came in time for it, once each, and nothing else.
   claim every trace in result.kept {
@@ -144,6 +158,8 @@ export fn Assembler.flush(edit self) -> List<Trace> {
   claim @buffer.traces.is_empty() and @settings == before.settings
   claim @has_settled(before, result) and @has_let_go_of(result)
   claim @drops_no_slow_trace(before, [], result)
+  claim @lists_what_it_decided(before, []) and @has_learned_in_turn(before)
+  claim has_the_outliers(result, @just_decided, @settings)
   claim @has_compared_shapes(before, result)
   claim remembers(@decisions.ledger(), before.decisions, result)
   claim @forgets_only_for_room(before, [], result)
@@ -152,10 +168,35 @@ export fn Assembler.flush(edit self) -> List<Trace> {
 }
 
 // Lists what's been learned, in the order in which the operations would be forgotten.
-export fn Assembler.list_learned(self) -> List<Listing> { @learned.list(@settings) }
+export fn Assembler.list_learned(self) -> List<Listing> {
+  claim records_in(result) == @learned.records() and are_possible(records_in(result), @settings)
+  claim every it in result { is_usual_for(it.usual, it.times, @settings) }
+
+  @learned.list(@settings)
+}
 
 // Replaces all that's been learned with a list's names and times, under this assembler's settings.
 export fn Assembler.replace_learned(edit self, list: [Listing]) fails NegativeTime {
+  claim fails == any it in list {
+    any time in it.times { time < 0 }
+  }
+
+  claim identical(self, if fails { old self } else { Assembler { ..old self, learned: @learned } })
+  claim if succeeds {
+    @learned.records() == after_list(records_in(list), @settings)
+  }
+
+  // A list from an assembler with these settings is taken over exactly.
+  claim if are_possible(records_in(list), @settings) {
+    succeeds and @learned.records() == records_in(list)
+  }
+
+  prove if are_possible(records_in(list), @settings) {
+    after_list(records_in(list), @settings) == records_in(list)
+  } by {
+    learned.list_is_relearned(records_in(list), @settings)
+  }
+
   @learned = Learned.of(list, @settings)
 }
 
@@ -213,6 +254,8 @@ fn Assembler.decide_due(edit self, now: Moment?) -> List<Trace> {
 
   claim @has_settled(before, result) and @has_let_go_of(result)
   claim @drops_no_slow_trace(before, [], result)
+  claim @lists_what_it_decided(before, []) and @has_learned_in_turn(before)
+  claim has_the_outliers(result, @just_decided, @settings)
   claim every span: Span {
     if @buffer.holds(span) { before.buffer.holds(span) }
   }
@@ -226,11 +269,14 @@ fn Assembler.decide_due(edit self, now: Moment?) -> List<Trace> {
   claim @decisions.bytes <= @settings.max_decision_bytes and @settings == before.settings
 
   var kept = List<Trace>()
+  @just_decided = proof_only([])
   while @next_due(now) is some((id, ending)) {
     // The claims hold after each trace, since a decision touches no other trace.
     invariant @has_settled(before, kept) and remembers(@decisions.ledger(), before.decisions, kept)
     invariant @has_let_go_of(kept) and @has_compared_shapes(before, kept)
     invariant @drops_no_slow_trace(before, [], kept)
+    invariant @lists_what_it_decided(before, []) and @has_learned_in_turn(before)
+    invariant has_the_outliers(kept, @just_decided, @settings)
     invariant @has_made(@decisions.ledger(), before, [], kept)
     invariant @buffer.keeps_times_of(before.buffer)
 
@@ -295,6 +341,19 @@ fn Assembler.decide(edit self, id: TraceId, ending: Ending) -> Trace? {
     trace.is_judged_by(@shapes.all, before.shapes.all.size, @settings)
   }
 
+  claim @just_decided.last() is some(it)
+    and @just_decided == before.just_decided + [it]
+    and it.root.trace_id == id
+    and before.has_trace(it, [])
+    and judges(before.learned.records(), it.root, it.usual, @settings)
+    and @learned.records()
+      == after_trace(before.learned.records(), it.root, it.has_error, @settings)
+    and if result is some(trace) {
+      it.is_reported_by(trace, @settings)
+    } else {
+      not is_outlier(it.root, it.usual, @settings)
+    }
+
   var closed = @buffer.close(id, ending, @settings)
   if ending is :too_large | :memory_pressure { @counts.traces_forced_out += 1 }
 
@@ -312,12 +371,18 @@ fn Assembler.decide(edit self, id: TraceId, ending: Ending) -> Trace? {
   }
 
   root = closed.spans[tree.roots[0]]
-  usual = @learned.observe(root, closed.spans.any(span => span.is_error), @settings)
+  has_error = closed.spans.any(span => span.is_error)
+  usual = @learned.observe(root, has_error, @settings)
+  spec decided = Decided { root, has_error, usual }
+  @just_decided = proof_only(@just_decided + [decided])
+  prove first_root_of(closed.spans) == tree.roots[0]
+  prove closed.spans.sorted((a, b) => a.comes_before(b))
+  prove decided.sums_up(closed.spans)
+
   reasons = Reasons.of(closed.spans, root, sightings, usual, @settings)
   prove root.trace_id == id
+  prove before.has_trace(decided, [])
   if not reasons.any() {
-    prove first_root_of(closed.spans) == tree.roots[0]
-    prove closed.spans.sorted((a, b) => a.comes_before(b))
     prove is_under_its_limit(closed.spans, @settings)
     @decisions.remember(id, :dropped)
     @counts.traces_dropped += 1

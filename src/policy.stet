@@ -26,6 +26,7 @@ pub fn Reasons.of(
 ) -> Reasons {
   claim result.are_true_of(spans, root, settings)
   claim result.is_unusual == (sightings is some(count) and count < settings.unusual_below)
+  claim result.is_outlier == is_outlier(root, usual, settings)
 
   // Durations are the same on every clock, so skew can't make a trace look slow.
   limit = nanos(slow_limit(root, settings))
@@ -64,6 +65,13 @@ pub spec fn Reasons.are_true_of(self, spans: [Span], root: Span, settings: Setti
   @is_failed == (any span in spans { span.is_error })
     and @is_sampled == is_sampled(root.trace_id, settings.sample_per_million)
     and @is_slow == any span in spans { lasts(span, limit_for(root, settings)) }
+}
+
+// The request was judged, and exceeds the limit by more than the margin.
+pub spec fn is_outlier(root: Span, usual: Usual?, settings: Settings) -> Bool {
+  opaque
+
+  usual is some(it) and root.end - root.start - it.limit > settings.outlier_margin.micros() * 1000
 }
 
 // The span makes its trace slow, whichever root that has.
