@@ -80,15 +80,11 @@ pub fn Learned.of(list: [Listing], settings: Settings) -> Learned {
   if list.find_where(it => it.times.any(time => time < 0)) is some(at) { fail NegativeTime { at } }
 
   var learned = Learned.new()
-  for at, listing in list {
-    invariant learned.records() == after_list(records_in(list)[..at], settings)
-    invariant are_possible(learned.records(), settings)
-
+  for listing in list {
     spec earlier = learned.records()
     for count, time in listing.times {
       invariant learned.records()
         == after_times(earlier, listing.name, listing.times[..count], settings)
-      invariant are_possible(learned.records(), settings)
 
       learned.teach(listing.name, time, settings)
     }

@@ -16,7 +16,6 @@ pub proof fn list_is_relearned(records: [Record], settings: Settings) {
 
   if records.last() is some(last) {
     earlier = records[..records.size - 1]
-    prove records == earlier + [last]
     list_is_relearned(earlier, settings)
     record_is_relearned(earlier, last, settings)
   }
@@ -34,15 +33,10 @@ proof fn record_is_relearned(earlier: [Record], record: Record, settings: Settin
   so_far = after_times(earlier, record.name, shorter.times, settings)
   prove times_of(so_far, record.name) == shorter.times
   prove others(so_far, record.name) == earlier
-  prove after_time(so_far, record.name, record.times[record.times.size - 1], settings)
-    == earlier + [record]
 }
 
 proof fn goes_last(entries: [Entry<Int, Box<Operation>>], added: Entry<Int, Box<Operation>>) {
   require every entry in entries { entry.key < added.key }
 
   claim identical(sorted.with_entry(entries, added), entries + [added])
-
-  prove sorted.count_below(entries, added.key) == entries.size
-  prove sorted.count_up_to(entries, added.key) == entries.size
 }
