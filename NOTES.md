@@ -37,7 +37,7 @@
 - If a trace's calls contradict each other by more than rounding, or its thousands of clocks would take too long to place, each clock gets a best guess. Some calls may then stick out, and a right clock may move.
 - The calls in pieces without parents count toward that guess. But if that would leave any host with fewer of its calls in the first root's tree fitting, that tree's hosts are placed by its calls alone, and the pieces' other hosts after them.
 - A late span gets the shift that its host had in the kept trace, or none if that host wasn't in it.
-- Traces that one call decides are judged and teach one at a time, in the order in which they were due, and then by id. Operations are forgotten after each one, so batching changes nothing.
+- Traces that one call decides are judged and teach one at a time, in the order in which they were due, and then by id. Operations are forgotten after each one, and not only when the call ends.
 - Being judged doesn't keep an operation from being forgotten. Only teaching does.
 - If a list names an operation twice, the later times follow the earlier ones. An entry with no times is ignored. A negative time gets the list refused even if it wouldn't have been learned.
 - Durations in the settings, and the time of a push, count in whole microseconds.

@@ -1,5 +1,5 @@
 # tracer
-A library that assembles spans into request traces, for a collector written in Go. You push spans as they arrive. It builds each request's tree, decides when the trace has gone quiet, corrects skewed clocks, finds the critical path, and gives back the traces that are failed, slow, unusually shaped or in a repeatable sample. It has no network, storage or clock of its own.
+A library that assembles spans into request traces, for a collector written in Go. You push spans as they arrive. It builds each request's tree, decides when the trace has gone quiet, corrects skewed clocks, finds the critical path, and gives back the traces that are failed, slow, slower than usual for their operation, unusually shaped or in a repeatable sample. It has no network, storage or clock of its own.
 
 ## Build and try it
 You need Stet, Go 1.24 or later, and a C compiler.
@@ -56,16 +56,57 @@ hosts/go/types.go describes what goes in and comes out. Goroutines may share an 
 | MaxTraceBytes | 16 MiB | A trace that outgrows this is decided at once, so that it doesn't force out the others. |
 | MaxDecisionBytes | 64 MiB | The memory for decisions, which holds some 550,000. The oldest are forgotten first. |
 | SlowAfter | 1 s | A trace is slow if any of its spans took at least this long. |
-| SlowLimits | none | Other values of SlowAfter, by the root's service and operation. |
+| SlowLimits | none | Other values of SlowAfter, by the root's service and operation. Those operations are never learned or judged. |
 | UnusualBelow, ShapeWindow | 3, 100,000 | A shape is unusual if fewer than 3 of the last 100,000 traces had it. |
 | SamplePerMillion | 10,000 | The share of trace ids that are in the sample. |
+| LearnWindow | 1,000 | How many of its latest times each operation remembers. 0 turns learning off. |
+| LearnAfter | 100 | An operation is judged once it has this many times or a full window, and at least one. |
+| LimitPerMille | 990 | Of an operation's n times, shortest first, its limit is the one at n × this / 1,000, rounded up, and at least the first. |
+| OutlierMargin | 1 ms | A request is an outlier if it exceeds that limit by more than this. |
+| MaxLearnedBytes | 16 MiB | The memory for what's learned, which holds some 450 full windows. The operation that was last taught longest ago is forgotten first. |
 
 A *shape* is the tree of services and operations, whatever the order of the calls. Repeats of a call count as 1, 2 to 9, 10 to 99, 100 to 999 or more. So keep ids out of operations' names, or every trace will be unusual.
 
-## Memory
-Sizes are estimates of the worst case: 1,280 bytes a trace, 600 a span, and its texts and payload as the allocator may round them up. With MaxBytes full of the benchmark's requests, they really took 0.6 times that setting.
+## Outliers
+The library learns how long each operation usually takes, by the first root's service and operation. As a trace is decided, it's first judged, and then teaches its time, whether it's kept or not. An outlier is kept with the reason IsOutlier. A kept trace's Usual has the median and limit that it was judged by, or is nil if it wasn't judged. The small collector prints those as `outlier, median 30ms, limit 40ms`.
 
-**The limits don't cap the process.** MaxBytes and MaxDecisionBytes limit what's held, and not freed memory that the allocator keeps. So leave room for these:
+- **A lasting slowdown becomes usual.** Outliers teach too, so you get its first requests and not the rest. With the defaults and a full window, that's about eleven. For a limit that never moves, use SlowAfter or SlowLimits.
+- **Only the root's time is learned.** A slow call or async job doesn't make an outlier if the root took its usual time.
+- A trace with an error is judged, but teaches nothing. One is neither judged nor teaches if its first root names a parent, has a start that isn't positive, or ends before it starts.
+- An operation that can't fit in MaxLearnedBytes by itself is forgotten, and displaces no other. It may have displaced some as it grew, so leave room for full windows.
+- Learning took up to 2 µs a request, which is lost in the noise if requests have dozens of spans. That grows with the window, to about 30 µs at 100,000 times. Four such windows took 3 s to learn from a list, and the default 16 MiB of default windows took 0.1 s.
+
+### Restarts
+ListLearned gives each operation's names, times, and any median and limit, as plain data. Before you stop, flush, and then store the list:
+
+```go
+list, err := assembler.ListLearned()
+if err != nil {
+	log.Fatal(err)
+}
+saved, err := json.Marshal(list) // Put this in your storage.
+if err != nil {
+	log.Fatal(err)
+}
+```
+
+After the restart, give it to the new Assembler:
+
+```go
+var list []tracer.Listing
+if err := json.Unmarshal(saved, &list); err != nil {
+	log.Printf("learning from scratch: %v", err)
+} else if err := assembler.ReplaceLearned(list); err != nil {
+	log.Printf("learning from scratch: %v", err)
+}
+```
+
+You can call ReplaceLearned at any time. It reads only names and times, and learns them in order under this Assembler's own settings. A list with a negative time is refused with ErrNegativeTime, and changes nothing.
+
+## Memory
+Sizes are estimates of the worst case: 1,280 bytes a trace, 600 a span, and its texts and payload as the allocator may round them up. With MaxBytes full of the benchmark's requests, they really took 0.6 times that setting. A learned operation counts as 1,024 bytes, 36 for each time, and its names twice. The stats give LearnedOperations and LearnedBytes.
+
+**The limits don't cap the process.** MaxBytes, MaxDecisionBytes and MaxLearnedBytes limit what's held, and not freed memory that the allocator keeps. So leave room for these:
 - A whole batch goes in before anything is decided, and the output is built besides. The allocator may keep that memory for reuse, so keep batches small next to MaxBytes.
 - It also keeps freed blocks of up to 1 KB by their size. When payloads slowly grew from 0 to 3 KB, it came to hold about 3 times MaxBytes. When kept traces gave way to dropped ones, it held about 1.4 times MaxDecisionBytes.
 - The last ShapeWindow shapes count toward neither limit.
@@ -91,7 +132,7 @@ So if web calls db from 10 to 1510 ms, and then cache from 1509 by a clock that'
 **Times alone can't always tell calls in a row from calls side by side.** A call that ran alongside the next one is put on the path if its end happens to be the nearest. And a call that the next one did wait for is left off if some other end, or the caller's start, is nearer.
 
 ## What's proved
-These hold for every call of `push` and `flush` that returns. The claims are in tracer.stet.
+These hold for every call that returns. The claims are in tracer.stet.
 
 **Which traces are kept**
 - If an error arrives before its trace is decided, that trace is kept, whatever the limits on memory. So is a trace whose id is in the sample.
@@ -99,6 +140,13 @@ These hold for every call of `push` and `flush` that returns. The claims are in 
 - A trace with no reason is dropped. A kept one is called failed, slow or sampled exactly if it is.
 - A kept trace is called unusual exactly if too few of the shapes that were recorded just before its own were the same. One that was cut short while it lacked a parent never is.
 - The sample depends only on the id and the rate, and a higher rate includes a lower one's sample.
+
+**Outliers** (src/learning_rules.stet has the rules that these use)
+- Each trace that's decided is judged once, by what had been learned just before, and then teaches its time, with just the exceptions above. A push or a flush learns nothing else.
+- An outlier is kept, whatever the limits on memory, and no other trace is called one. A kept trace gives the true median and limit of the times that it was judged by, or none if it wasn't judged.
+- The estimated size of what's learned is within MaxLearnedBytes after every call. Operations are only forgotten to make room, starting with the one that was last taught longest ago, or if they can't fit by themselves.
+- The list has exactly what's learned. An assembler with the same settings that's given it has then learned exactly the same, in the same order. So it finds the same outliers in the same traces, if it decides them in the same order.
+- Any other list is learned as if from requests. One is refused exactly if it has a negative time, and then nothing changes. Replacing what's learned never changes anything else.
 
 **What a kept trace has**
 - It has all the spans that arrived before its decision, once each and unchanged, and no others. It comes out once, and stops waiting.
@@ -127,7 +175,8 @@ These hold for every call of `push` and `flush` that returns. The claims are in 
 - That the order of arrival doesn't change a trace that has the same spans.
 - Which of the calls that end together is on the critical path. Whole paths are compared with a plain model.
 - A kept trace's Ending and IsWhole, which are compared with a plain model too.
+- The order in which one flush decides its traces, which is the order in which they teach. Learning is also compared with a plain model, across restarts.
 - The sample's size, and the stats.
-- The Go package and the collector, including several goroutines at once and traces of 100,000 spans.
+- The Go package and the collector, including the list's trip through JSON, several goroutines at once and traces of 100,000 spans.
 
 It isn't proved that a call returns. Indexes and sums are checked at run time. If a bug failed one of those checks, or the library ran out of memory, the call would return an error and that Assembler's waiting traces would be lost.
