@@ -1,14 +1,14 @@
 # Notes
 
 ## Open questions about the spec
-- **Should an operation that slowly outgrows MaxLearnedBytes displace others on its way?** One that can't fit by itself is to displace none, but an operation is charged for the times that it has so far. So if a full window is too large for the limit, a busy operation displaces others while it still fits, and is then forgotten and starts again. A list is learned a time at a time, so the same happens there. Charging for a full window from the start would stop that, but rare operations would then cost as much as busy ones.
+- **Should a routine trace that failed be kept?** The ticket says that a routine trace is dropped unless it's slow, and doesn't mention errors. But SPEC.md and rule 1 say that a trace with an error is always kept, so it's kept, as failed. The price is that a host whose checks fail every second stores every one. Dropping those would need an exception to rule 1.
 
 ## Rules that must always hold
 1. If a request failed, and the error arrived before its trace was decided, I get that trace, however short memory was.
 2. A span that comes late goes where the rest of its trace went.
 3. Correcting clocks never makes a span longer or shorter.
 4. A trace that I get has every span that arrived for it, once, however tangled their parents are.
-5. Whether a trace is in the sample depends on its id alone, so every collector and every run agrees.
+5. Whether a trace is in the sample depends on its id alone, so every collector and every run agrees. Being in it keeps any trace that isn't routine.
 6. The critical path accounts for all of the request's time, and for none of it twice. It charges a span only for time when it was running.
 7. The spans that are waiting never take more memory than I allowed, once a call has returned.
 8. The critical path never passes over a call for one that ended further from the moment that it has reached.
@@ -18,6 +18,8 @@
 12. A request that's an outlier when it's decided is always kept, even if memory forces it out, and no other is called one.
 13. What's learned never takes more memory than I allowed, once a call has returned, however many operations there are.
 14. Given the old assembler's list and settings, a new one finds the same outliers among new requests as the old one would have.
+15. A routine trace never adds to the recent shapes or to what's learned, even if it's kept.
+16. A trace that isn't routine is decided by the same rules, whatever RoutineOperations has.
 
 ## Other rules
 - An error that arrives after its trace was dropped is dropped too, like any late span, and counted.
@@ -40,5 +42,7 @@
 - Traces that one call decides are judged and teach one at a time, in the order in which they were due, and then by id. Operations are forgotten after each one, and not only when the call ends.
 - Being judged doesn't keep an operation from being forgotten. Only teaching does.
 - If a list names an operation twice, the later times follow the earlier ones. An entry with no times is ignored. A negative time gets the list refused even if it wouldn't have been learned.
+- In RoutineOperations, an empty operation matches only an operation with an empty name.
+- A trace is routine or not by the spans that came before its decision, whatever its root's times are, and even if it isn't whole. So a piece of a health check that's decided without its root isn't routine.
 - Durations in the settings, and the time of a push, count in whole microseconds.
 - When the small collector is told to stop, it reads no more, and handles what it has read. It logs and skips a line that was cut short, and prints a name that has control characters in quotes.

@@ -73,7 +73,7 @@ The library learns how long each operation usually takes, by the first root's se
 - **A lasting slowdown becomes usual.** Outliers teach too, so you get its first requests and not the rest. With the defaults and a full window, that's about eleven. For a limit that never moves, use SlowAfter or SlowLimits.
 - **Only the root's time is learned.** A slow call or async job doesn't make an outlier if the root took its usual time.
 - A trace with an error is judged, but teaches nothing. One is neither judged nor teaches if its first root names a parent, has a start that isn't positive, or ends before it starts.
-- An operation that can't fit in MaxLearnedBytes by itself is forgotten, and displaces no other. It may have displaced some as it grew, so leave room for full windows.
+- An operation is charged for the times that it has so far, and may displace others while it still fits, so leave room for full windows. One that can't fit in MaxLearnedBytes by itself is forgotten, and displaces no other.
 - Learning took up to 2 µs a request, which is lost in the noise if requests have dozens of spans. That grows with the window, to about 30 µs at 100,000 times. Four such windows took 3 s to learn from a list, and the default 16 MiB of default windows took 0.1 s.
 
 ### Restarts
