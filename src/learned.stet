@@ -4,6 +4,7 @@ part learning_rules, proofs/learned
 
 import sorted { Entry, SortedMap }
 import ./pending { padded }
+import ./routine { is_routine_operation }
 import ./settings { Settings }
 import ./span { Span }
 import ./window { Nanos, Usual, Window, is_usual_for, latest }
@@ -162,6 +163,7 @@ fn Learned.teach(edit self, name: Name, time: Nanos, settings: Settings) {
 
 fn is_learnable(name: Name, settings: Settings) -> Bool {
   settings.learn_window > 0
+    and not is_routine_operation(name.service, name.operation, settings)
     and not settings.slow_limits.any(
       it => it.service == name.service and it.operation == name.operation
     )

@@ -1,4 +1,4 @@
-import ./settings { SlowLimit }
+import ./settings { RoutineOperation, SlowLimit }
 
 fn named(operation: Str) -> Name { Name { service: "web", operation } }
 
@@ -44,4 +44,10 @@ test "only the very operation that has a slow limit isn't learned" {
   ]
 
   expect taught_to(["a", "b"], Settings { slow_limits }) == [("b", 1)]
+}
+
+test "a routine operation isn't learned, and displaces no other" {
+  entry = RoutineOperation { service: each("web", ""), operation: "d" }
+  expect taught_to(["a", "b", "c", "d"], Settings { ..room_for_three, routine_operations: [entry] })
+    == [("a", 1), ("b", 1), ("c", 1)]
 }

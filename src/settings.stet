@@ -7,6 +7,9 @@ pub type PerMille = Int where 0 <= it <= 1000, "a share must be from 0 to 1,000"
 // Replaces `slow_after` for the requests that begin with one operation.
 pub data SlowLimit { service: Text, operation: Text, slow_after: Wait }
 
+// An operation such as a health check. An empty service matches every service.
+pub data RoutineOperation { service: Text, operation: Text }
+
 pub data Settings {
   // A trace that looks whole is decided once no new span has come for this long.
   quiet_after: Wait = 5s,
@@ -38,4 +41,6 @@ pub data Settings {
   outlier_margin: Wait = 1ms,
   // The memory for what's learned. The operation that was last taught longest ago goes first.
   max_learned_bytes: Size = 16 << 20,
+  // These are never learned or judged.
+  routine_operations: List<RoutineOperation> = [],
 }
