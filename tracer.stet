@@ -14,6 +14,7 @@ import ./src/learned {
 import ./src/node { Node }
 import ./src/pending { Ending }
 import ./src/policy { Reasons, is_always_slow, is_outlier, is_sampled, is_under_its_limit }
+import ./src/routine { is_routine_root }
 import ./src/settings { Settings }
 import ./src/shape { History, shape_of }
 import ./src/span { Span, TraceId }
@@ -40,6 +41,8 @@ pub data Counts {
   late_errors_dropped: Int = 0,
   traces_kept: Int = 0,
   traces_dropped: Int = 0,
+  // The dropped traces that were routine.
+  routine_traces_dropped: Int = 0,
   // The traces, kept or not, that a limit on memory cut short.
   traces_forced_out: Int = 0,
 }
@@ -364,13 +367,14 @@ fn Assembler.decide(edit self, id: TraceId, ending: Ending) -> Trace? {
   }
 
   tree = Tree.of(closed.spans)
-  sightings = if has_known_shape(closed) {
+  root = closed.spans[tree.roots[0]]
+  is_routine = is_routine_root(root, @settings)
+  sightings = if has_known_shape(closed) and not is_routine {
     some(@shapes.record(shape_of(closed.spans, tree)))
   } else {
     none
   }
 
-  root = closed.spans[tree.roots[0]]
   has_error = closed.spans.any(span => span.is_error)
   usual = @learned.observe(root, has_error, @settings)
   spec decided = Decided { root, has_error, usual }
@@ -382,10 +386,11 @@ fn Assembler.decide(edit self, id: TraceId, ending: Ending) -> Trace? {
   reasons = Reasons.of(closed.spans, root, sightings, usual, @settings)
   prove root.trace_id == id
   prove before.has_trace(decided, [])
-  if not reasons.any() {
+  if not reasons.are_enough(is_routine) {
     prove is_under_its_limit(closed.spans, @settings)
     @decisions.remember(id, :dropped)
     @counts.traces_dropped += 1
+    if is_routine { @counts.routine_traces_dropped += 1 }
     return none
   }
 

@@ -6,7 +6,7 @@ import ./span { Span, TraceId }
 import ./tree { first_root_of }
 import ./window { Usual }
 
-// Every reason that applies to a trace. It's kept if there's at least one.
+// Every reason that applies to a trace.
 pub data Reasons {
   is_failed: Bool,
   is_slow: Bool,
@@ -15,7 +15,7 @@ pub data Reasons {
   is_outlier: Bool,
 }
 
-// `sightings` is how many recent traces had this one's shape, or none if its shape isn't known.
+// `sightings` is how many recent traces had this one's shape, or none if it isn't judged by shape.
 // `usual` is what's been learned of its operation, or none if it isn't judged by that.
 pub fn Reasons.of(
   spans: [Span],
@@ -39,7 +39,9 @@ pub fn Reasons.of(
   }
 }
 
-pub fn Reasons.any(self) -> Bool {
+// Returns whether a trace with these reasons is kept. An error keeps even a routine one.
+pub fn Reasons.are_enough(self, is_routine: Bool) -> Bool {
+  if is_routine { return @is_failed or @is_slow }
   @is_failed or @is_slow or @is_unusual or @is_sampled or @is_outlier
 }
 

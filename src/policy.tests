@@ -11,7 +11,7 @@ fn judge(spans: List<Span>, sightings: Int? = none, limits: List<SlowLimit> = []
 }
 
 test "an ordinary trace has no reason to be kept" {
-  expect not judge([call(1, 0, 0, second - 1)], each(none, 3)).any()
+  expect not judge([call(1, 0, 0, second - 1)], each(none, 3)).are_enough(is_routine: false)
 }
 
 test "an error in any span fails the trace" {

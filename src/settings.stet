@@ -41,6 +41,7 @@ pub data Settings {
   outlier_margin: Wait = 1ms,
   // The memory for what's learned. The operation that was last taught longest ago goes first.
   max_learned_bytes: Size = 16 << 20,
-  // These are never learned or judged.
+  // A request that begins with one of these is kept only if it's failed or slow. Neither its shape
+  // nor its time is learned.
   routine_operations: List<RoutineOperation> = [],
 }
