@@ -2,7 +2,7 @@
 
 import /src/learned { Listing, Name, bytes_for }
 import /src/samples { at_second, call, in_trace }
-import /src/settings { Settings, SlowLimit }
+import /src/settings { RoutineOperation, Settings, SlowLimit }
 import /src/span { Span }
 import /src/window { Usual }
 import /tracer { Assembler }
@@ -28,14 +28,17 @@ data Tuning {
   // The memory, as so many operations with so many times each.
   room: (Few, Few)?,
   has_slow_limit: Bool,
+  has_routine_operation: Bool,
   lets_traces_wait: Bool,
 }
 
 fn settings_of(it: Tuning) -> Settings {
   own = SlowLimit { service: "web", operation: "put", slow_after: 1s }
+  routine = RoutineOperation { service: "", operation: "bget" }
   Settings {
     max_bytes: if it.lets_traces_wait { 1 << 40 } else { 0 },
     slow_limits: if it.has_slow_limit { [own] } else { [] },
+    routine_operations: if it.has_routine_operation { [routine] } else { [] },
     unusual_below: 0,
     sample_per_million: 0,
     learn_window: 5 - it.window,
@@ -77,7 +80,8 @@ fn decide(edit model: List<Listing>, sent: Sent, trace: Int, settings: Settings)
   times = model.filter(it => it.name == name).flat_map(it => it.times)
   usual = usual_of(times, settings)
   has_own_limit = name == names[1] and settings.slow_limits.size > 0
-  if not is_failed and not has_own_limit and settings.learn_window > 0 {
+  is_routine = name == names[2] and settings.routine_operations.size > 0
+  if not is_failed and not has_own_limit and not is_routine and settings.learn_window > 0 {
     latest = copy (times + [time]).last_items(settings.learn_window)
     model.retain(it => it.name != name)
     if bytes_for(name, latest.size) <= settings.max_learned_bytes {
