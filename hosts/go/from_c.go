@@ -134,7 +134,7 @@ func listingsFromC(list *C.tracer_ListingList) []Listing {
 	return listings
 }
 
-// settingsFromC leaves out SlowLimits, of which the defaults have none.
+// settingsFromC leaves out SlowLimits and RoutineOperations, of which the defaults have none.
 func settingsFromC(s *C.tracer_Settings) Settings {
 	return Settings{
 		QuietAfter:       time.Duration(s.quiet_after) * time.Microsecond,
@@ -157,19 +157,20 @@ func settingsFromC(s *C.tracer_Settings) Settings {
 
 func statsFromC(s *C.tracer_Stats) Stats {
 	return Stats{
-		SpansPushed:       int64(s.counts.spans_pushed),
-		SpansRepeated:     int64(s.counts.spans_repeated),
-		LateSpansKept:     int64(s.counts.late_spans_kept),
-		LateSpansDropped:  int64(s.counts.late_spans_dropped),
-		LateErrorsDropped: int64(s.counts.late_errors_dropped),
-		TracesKept:        int64(s.counts.traces_kept),
-		TracesDropped:     int64(s.counts.traces_dropped),
-		TracesForcedOut:   int64(s.counts.traces_forced_out),
-		WaitingTraces:     int64(s.waiting_traces),
-		WaitingBytes:      int64(s.waiting_bytes),
-		Decisions:         int64(s.decisions),
-		DecisionBytes:     int64(s.decision_bytes),
-		LearnedOperations: int64(s.learned_operations),
-		LearnedBytes:      int64(s.learned_bytes),
+		SpansPushed:          int64(s.counts.spans_pushed),
+		SpansRepeated:        int64(s.counts.spans_repeated),
+		LateSpansKept:        int64(s.counts.late_spans_kept),
+		LateSpansDropped:     int64(s.counts.late_spans_dropped),
+		LateErrorsDropped:    int64(s.counts.late_errors_dropped),
+		TracesKept:           int64(s.counts.traces_kept),
+		TracesDropped:        int64(s.counts.traces_dropped),
+		RoutineTracesDropped: int64(s.counts.routine_traces_dropped),
+		TracesForcedOut:      int64(s.counts.traces_forced_out),
+		WaitingTraces:        int64(s.waiting_traces),
+		WaitingBytes:         int64(s.waiting_bytes),
+		Decisions:            int64(s.decisions),
+		DecisionBytes:        int64(s.decision_bytes),
+		LearnedOperations:    int64(s.learned_operations),
+		LearnedBytes:         int64(s.learned_bytes),
 	}
 }

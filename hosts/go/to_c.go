@@ -115,6 +115,10 @@ func (a *arena) settings(s Settings) C.tracer_Settings {
 			slow_after: C.tracer_Duration(limit.SlowAfter.Microseconds()),
 		}
 	}
+	routine := reserve[C.tracer_RoutineOperation](a, len(s.RoutineOperations))
+	for i, entry := range s.RoutineOperations {
+		routine[i] = C.tracer_RoutineOperation{service: a.text(entry.Service), operation: a.text(entry.Operation)}
+	}
 	result := C.tracer_Settings{
 		quiet_after:        C.tracer_Duration(s.QuietAfter.Microseconds()),
 		give_up_after:      C.tracer_Duration(s.GiveUpAfter.Microseconds()),
@@ -133,5 +137,7 @@ func (a *arena) settings(s Settings) C.tracer_Settings {
 		max_learned_bytes:  C.int64_t(s.MaxLearnedBytes),
 	}
 	result.slow_limits.data, result.slow_limits.size = unsafe.SliceData(limits), C.size_t(len(limits))
+	result.routine_operations.data = unsafe.SliceData(routine)
+	result.routine_operations.size = C.size_t(len(routine))
 	return result
 }

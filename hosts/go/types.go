@@ -83,6 +83,9 @@ type SlowLimit struct {
 	SlowAfter          time.Duration
 }
 
+// RoutineOperation names an operation such as a health check. An empty Service matches every service.
+type RoutineOperation struct{ Service, Operation string }
+
 // Settings are described in README.md. Start from DefaultSettings, since a zero means zero.
 type Settings struct {
 	QuietAfter       time.Duration
@@ -101,18 +104,21 @@ type Settings struct {
 	LimitPerMille    int64
 	OutlierMargin    time.Duration
 	MaxLearnedBytes  int64
+
+	RoutineOperations []RoutineOperation
 }
 
 // Stats has what an Assembler has done since it was made, and what it holds now.
 type Stats struct {
-	SpansPushed       int64
-	SpansRepeated     int64 // exact repeats of spans that were still waiting
-	LateSpansKept     int64
-	LateSpansDropped  int64
-	LateErrorsDropped int64 // if this grows, traces are being decided too soon
-	TracesKept        int64
-	TracesDropped     int64
-	TracesForcedOut   int64 // cut short by a limit on memory, whether kept or not
+	SpansPushed          int64
+	SpansRepeated        int64 // exact repeats of spans that were still waiting
+	LateSpansKept        int64
+	LateSpansDropped     int64
+	LateErrorsDropped    int64 // if this grows, traces are being decided too soon
+	TracesKept           int64
+	TracesDropped        int64
+	RoutineTracesDropped int64 // these count in TracesDropped too
+	TracesForcedOut      int64 // cut short by a limit on memory, whether kept or not
 
 	WaitingTraces, WaitingBytes     int64
 	Decisions, DecisionBytes        int64
