@@ -3,7 +3,7 @@
 // The caller owns the network, the storage and the clock. It pushes spans as they arrive, and
 // stores whatever comes back.
 
-part src/terms, src/outlier_terms
+part src/terms, src/outlier_terms, src/routine_terms
 
 import ./src/buffer { Buffer, Closed }
 import ./src/clocks { Shifts }
@@ -14,9 +14,9 @@ import ./src/learned {
 import ./src/node { Node }
 import ./src/pending { Ending }
 import ./src/policy { Reasons, is_always_slow, is_outlier, is_sampled, is_under_its_limit }
-import ./src/routine { is_routine_root }
+import ./src/routine { begins_routine_trace, is_routine_root, matches_an_entry }
 import ./src/settings { Settings }
-import ./src/shape { History, shape_of }
+import ./src/shape { History, Shape, shape_of, shape_of_spans }
 import ./src/span { Span, TraceId }
 import ./src/trace { Trace }
 import ./src/tree { Tree, first_root_of }
@@ -93,10 +93,10 @@ export fn Assembler.new(settings: Settings) -> Assembler {
 export fn Assembler.push(edit self, batch: [Span], now: Moment) -> Output {
   spec before = old self
 
-  // No failed, slow or sampled span is lost. If it came in time, it's still waiting or has just
-  // been kept.
+  // No failed or slow span is lost, nor a sampled one unless its trace was routine. If it came in
+  // time, it's still waiting or has just been kept.
   claim every span: Span {
-    if before.must_keep(span) and before.is_in_time(span, batch) {
+    if @must_keep(span) and before.is_in_time(span, batch) {
       @buffer.holds(span) or has_span(result.kept, span)
     }
   }
@@ -108,6 +108,9 @@ export fn Assembler.push(edit self, batch: [Span], now: Moment) -> Output {
   // one.
   claim @lists_what_it_decided(before, batch) and @has_learned_in_turn(before)
   claim has_the_outliers(result.kept, @just_decided, @settings)
+
+  // A routine trace adds nothing to the recent shapes.
+  claim @has_recorded_shapes(before)
 
   // A kept trace has all the spans that came in time for it, once each, and nothing else.
   claim every trace in result.kept {
@@ -163,7 +166,7 @@ export fn Assembler.flush(edit self) -> List<Trace> {
   claim @drops_no_slow_trace(before, [], result)
   claim @lists_what_it_decided(before, []) and @has_learned_in_turn(before)
   claim has_the_outliers(result, @just_decided, @settings)
-  claim @has_compared_shapes(before, result)
+  claim @has_compared_shapes(before, result) and @has_recorded_shapes(before)
   claim remembers(@decisions.ledger(), before.decisions, result)
   claim @forgets_only_for_room(before, [], result)
 
@@ -174,6 +177,9 @@ export fn Assembler.flush(edit self) -> List<Trace> {
 export fn Assembler.list_learned(self) -> List<Listing> {
   claim records_in(result) == @learned.records() and are_possible(records_in(result), @settings)
   claim every it in result { is_usual_for(it.usual, it.times, @settings) }
+  claim every it in result {
+    not matches_an_entry(it.name.service, it.name.operation, @settings)
+  }
 
   @learned.list(@settings)
 }
@@ -263,7 +269,7 @@ fn Assembler.decide_due(edit self, now: Moment?) -> List<Trace> {
     if @buffer.holds(span) { before.buffer.holds(span) }
   }
 
-  claim @has_compared_shapes(before, result)
+  claim @has_compared_shapes(before, result) and @has_recorded_shapes(before)
   claim remembers(@decisions.ledger(), before.decisions, result)
   claim @forgets_only_for_room(before, [], result)
   claim @buffer.keeps_times_of(before.buffer)
@@ -277,6 +283,7 @@ fn Assembler.decide_due(edit self, now: Moment?) -> List<Trace> {
     // The claims hold after each trace, since a decision touches no other trace.
     invariant @has_settled(before, kept) and remembers(@decisions.ledger(), before.decisions, kept)
     invariant @has_let_go_of(kept) and @has_compared_shapes(before, kept)
+    invariant @has_recorded_shapes(before)
     invariant @drops_no_slow_trace(before, [], kept)
     invariant @lists_what_it_decided(before, []) and @has_learned_in_turn(before)
     invariant has_the_outliers(kept, @just_decided, @settings)
@@ -333,7 +340,7 @@ fn Assembler.decide(edit self, id: TraceId, ending: Ending) -> Trace? {
       and trace.has_true_reasons(@settings)
   } else {
     every span: Span {
-      not (before.must_keep(span) and span.trace_id == id and before.buffer.holds(span))
+      not (@must_keep(span) and span.trace_id == id and before.buffer.holds(span))
     }
   }
 
@@ -348,6 +355,8 @@ fn Assembler.decide(edit self, id: TraceId, ending: Ending) -> Trace? {
     and @just_decided == before.just_decided + [it]
     and it.root.trace_id == id
     and before.has_trace(it, [])
+    and it.has_shape_if_due(@settings)
+    and @shapes.all == before.shapes.all + shapes_in([it])
     and judges(before.learned.records(), it.root, it.usual, @settings)
     and @learned.records()
       == after_trace(before.learned.records(), it.root, it.has_error, @settings)
@@ -369,15 +378,16 @@ fn Assembler.decide(edit self, id: TraceId, ending: Ending) -> Trace? {
   tree = Tree.of(closed.spans)
   root = closed.spans[tree.roots[0]]
   is_routine = is_routine_root(root, @settings)
-  sightings = if has_known_shape(closed) and not is_routine {
-    some(@shapes.record(shape_of(closed.spans, tree)))
+  shape = if has_known_shape(closed) and not is_routine {
+    some(shape_of(closed.spans, tree))
   } else {
     none
   }
 
+  sightings = if shape is some(it) { some(@shapes.record(it)) } else { none }
   has_error = closed.spans.any(span => span.is_error)
   usual = @learned.observe(root, has_error, @settings)
-  spec decided = Decided { root, has_error, usual }
+  spec decided = Decided { root, has_error, usual, has_known_shape: has_known_shape(closed), shape }
   @just_decided = proof_only(@just_decided + [decided])
   prove first_root_of(closed.spans) == tree.roots[0]
   prove closed.spans.sorted((a, b) => a.comes_before(b))

@@ -4,7 +4,7 @@ part learning_rules, proofs/learned
 
 import sorted { Entry, SortedMap }
 import ./pending { padded }
-import ./routine { is_routine_operation }
+import ./routine { begins_routine_trace, is_routine_operation, matches_an_entry }
 import ./settings { Settings }
 import ./span { Span }
 import ./window { Nanos, Usual, Window, is_usual_for, latest }

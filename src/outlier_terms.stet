@@ -2,8 +2,15 @@
 
 part of tracer
 
-// A trace's first root, whether any of its spans failed, and what it was judged by.
-spec data Decided { root: Span, has_error: Bool, usual: Usual? }
+// A trace's first root, whether any of its spans failed, what it was judged by, and any shape that
+// was recorded for it.
+spec data Decided {
+  root: Span,
+  has_error: Bool,
+  usual: Usual?,
+  has_known_shape: Bool,
+  shape: Shape?,
+}
 
 // `just_decided` has each trace that has stopped waiting, once, and no other.
 spec fn Assembler.lists_what_it_decided(self, before: Assembler, batch: [Span]) -> Bool {
@@ -15,7 +22,7 @@ spec fn Assembler.lists_what_it_decided(self, before: Assembler, batch: [Span]) 
     }
 }
 
-// The root and the error are those of all the trace's spans that came in time.
+// The root, the error and the shape are those of all the trace's spans that came in time.
 spec fn Assembler.has_trace(self, decided: Decided, batch: [Span]) -> Bool {
   any spans: List<Span> {
     decided.sums_up(spans) and every span: Span {
@@ -31,6 +38,7 @@ spec fn Decided.sums_up(self, spans: [Span]) -> Bool {
     and spans.sorted((a, b) => a.comes_before(b))
     and first_root_of(spans) is some(at)
     and spans.get(at) == @root
+    and (@shape is none or @shape == shape_of_spans(spans))
     and @has_error == any span in spans { span.is_error }
 }
 

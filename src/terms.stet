@@ -4,7 +4,7 @@ part of tracer
 
 spec fn Assembler.must_keep(self, span: Span) -> Bool {
   span.is_error
-    or is_sampled(span.trace_id, @settings.sample_per_million)
+    or (is_sampled(span.trace_id, @settings.sample_per_million) and not @was_routine(span.trace_id))
     or is_always_slow(span, @settings)
 }
 
@@ -50,7 +50,7 @@ spec fn is_source_of(buffer: Buffer, trace: Trace) -> Bool {
 // and a true reason.
 spec fn Assembler.has_settled(self, before: Assembler, kept: [Trace]) -> Bool {
   (every span: Span {
-    if before.must_keep(span) and before.buffer.holds(span) {
+    if @must_keep(span) and before.buffer.holds(span) {
       @buffer.holds(span) or has_span(kept, span)
     }
   })

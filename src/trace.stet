@@ -8,6 +8,7 @@ import ./critical_path {
 import ./node { Node }
 import ./pending { Ending }
 import ./policy { Reasons }
+import ./routine { begins_routine_trace }
 import ./settings { Settings }
 import ./shape { Shape, shape_of_spans, sightings_in }
 import ./span { Span, TraceId }
@@ -93,7 +94,8 @@ pub spec fn Trace.is_shifted_by(self, shifts: Shifts) -> Bool {
   shifts.are_for(@spans()) and every node in @nodes { node.is_shifted_by(shifts) }
 }
 
-// The trace has a reason to be kept, and is called failed, slow or sampled exactly if it is.
+// The trace has a reason to be kept, and is called failed, slow or sampled exactly if it is. If
+// it's routine, then it's failed or slow.
 pub spec fn Trace.has_true_reasons(self, settings: Settings) -> Bool {
   opaque
 
@@ -105,11 +107,22 @@ pub spec fn Trace.has_true_reasons(self, settings: Settings) -> Bool {
     and @roots.size > 0
     and @roots[0] < @nodes.size
     and @reasons.are_true_of(@spans(), @spans()[@roots[0]], settings)
+    and if @is_routine(settings) { @reasons.is_failed or @reasons.is_slow }
+}
+
+spec fn Trace.is_routine(self, settings: Settings) -> Bool {
+  opaque
+
+  @roots.first() is some(at)
+    and @spans().get(at) is some(root)
+    and begins_routine_trace(root, settings)
 }
 
 // The trace is called unusual exactly if too few of the shapes just before its own were the same.
-// Its own is among `shapes[first..]`, unless it was cut short while it lacked a parent.
+// Its own is among `shapes[first..]`, unless it's routine or was cut short while it lacked a
+// parent.
 pub spec fn Trace.is_judged_by(self, shapes: [Shape], first: Int, settings: Settings) -> Bool {
+  if @is_routine(settings) { return not @reasons.is_unusual }
   if not @is_whole and @ending != :quiet { return not @reasons.is_unusual }
   any at in max(first, 0)..shapes.size { @is_judged_after(shapes[..at], shapes[at], settings) }
 }

@@ -8,6 +8,19 @@ proof fn stays_possible(records: [Record], name: Name, time: Nanos, settings: Se
   claim are_possible(after_time(records, name, time, settings), settings)
 }
 
+pub proof fn routine_trace_is_left_out(
+  records: [Record],
+  root: Span,
+  has_error: Bool,
+  usual: Usual?,
+  settings: Settings,
+) {
+  require begins_routine_trace(root, settings)
+
+  claim after_trace(records, root, has_error, settings) == records
+  claim judges(records, root, usual, settings) == (usual is none)
+}
+
 // The records all fit together, so none is forgotten on the way.
 pub proof fn list_is_relearned(records: [Record], settings: Settings) {
   require are_possible(records, settings)
