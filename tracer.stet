@@ -16,7 +16,7 @@ import ./src/pending { Ending }
 import ./src/policy { Reasons, is_always_slow, is_outlier, is_sampled, is_under_its_limit }
 import ./src/routine { begins_routine_trace, is_routine_root, matches_an_entry }
 import ./src/settings { Settings }
-import ./src/shape { History, Shape, shape_of, shape_of_spans }
+import ./src/shape { History, Shape, shape_of, shape_of_spans, sightings_in }
 import ./src/span { Span, TraceId }
 import ./src/trace { Trace }
 import ./src/tree { Tree, first_root_of }
@@ -109,8 +109,8 @@ export fn Assembler.push(edit self, batch: [Span], now: Moment) -> Output {
   claim @lists_what_it_decided(before, batch) and @has_learned_in_turn(before)
   claim has_the_outliers(result.kept, @just_decided, @settings)
 
-  // A routine trace adds nothing to the recent shapes.
-  claim @has_recorded_shapes(before)
+  // A routine trace adds nothing to the recent shapes. Any other is kept if its shape is unusual.
+  claim @has_recorded_shapes(before) and @drops_no_unusual_trace(before, result.kept)
 
   // A kept trace has all the spans that came in time for it, once each, and nothing else.
   claim every trace in result.kept {
@@ -163,7 +163,7 @@ export fn Assembler.flush(edit self) -> List<Trace> {
 
   claim @buffer.traces.is_empty() and @settings == before.settings
   claim @has_settled(before, result) and @has_let_go_of(result)
-  claim @drops_no_slow_trace(before, [], result)
+  claim @drops_no_slow_trace(before, [], result) and @drops_no_unusual_trace(before, result)
   claim @lists_what_it_decided(before, []) and @has_learned_in_turn(before)
   claim has_the_outliers(result, @just_decided, @settings)
   claim @has_compared_shapes(before, result) and @has_recorded_shapes(before)
@@ -262,7 +262,7 @@ fn Assembler.decide_due(edit self, now: Moment?) -> List<Trace> {
   spec before = old self
 
   claim @has_settled(before, result) and @has_let_go_of(result)
-  claim @drops_no_slow_trace(before, [], result)
+  claim @drops_no_slow_trace(before, [], result) and @drops_no_unusual_trace(before, result)
   claim @lists_what_it_decided(before, []) and @has_learned_in_turn(before)
   claim has_the_outliers(result, @just_decided, @settings)
   claim every span: Span {
@@ -283,7 +283,7 @@ fn Assembler.decide_due(edit self, now: Moment?) -> List<Trace> {
     // The claims hold after each trace, since a decision touches no other trace.
     invariant @has_settled(before, kept) and remembers(@decisions.ledger(), before.decisions, kept)
     invariant @has_let_go_of(kept) and @has_compared_shapes(before, kept)
-    invariant @has_recorded_shapes(before)
+    invariant @has_recorded_shapes(before) and @drops_no_unusual_trace(before, kept)
     invariant @drops_no_slow_trace(before, [], kept)
     invariant @lists_what_it_decided(before, []) and @has_learned_in_turn(before)
     invariant has_the_outliers(kept, @just_decided, @settings)
@@ -364,6 +364,7 @@ fn Assembler.decide(edit self, id: TraceId, ending: Ending) -> Trace? {
       it.is_reported_by(trace, @settings)
     } else {
       not is_outlier(it.root, it.usual, @settings)
+        and not it.is_unusual_after(before.shapes.all, @settings)
     }
 
   var closed = @buffer.close(id, ending, @settings)

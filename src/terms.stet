@@ -66,6 +66,22 @@ spec fn Assembler.has_compared_shapes(self, before: Assembler, kept: [Trace]) ->
   }
 }
 
+// Each trace whose shape was recorded was kept, if too few of those just before it were the same.
+spec fn Assembler.drops_no_unusual_trace(self, before: Assembler, kept: [Trace]) -> Bool {
+  every at, it in @just_decided {
+    if it.is_unusual_after(before.shapes.all + shapes_in(@just_decided[..at]), @settings) {
+      any trace in kept { trace.id == it.root.trace_id }
+    }
+  }
+}
+
+spec fn Decided.is_unusual_after(self, earlier: [Shape], settings: Settings) -> Bool {
+  opaque
+
+  @shape is some(shape)
+    and sightings_in(earlier, settings.shape_window, shape) < settings.unusual_below
+}
+
 // No trace comes out twice, or is left waiting to come out again.
 spec fn Assembler.has_let_go_of(self, kept: [Trace]) -> Bool {
   kept.all_distinct(trace => trace.id) and every trace in kept { not @buffer.traces.has(trace.id) }
