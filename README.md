@@ -64,15 +64,37 @@ hosts/go/types.go describes what goes in and comes out. Goroutines may share an 
 | LimitPerMille | 990 | Of an operation's n times, shortest first, its limit is the one at n × this / 1,000, rounded up, and at least the first. |
 | OutlierMargin | 1 ms | A request is an outlier if it exceeds that limit by more than this. |
 | MaxLearnedBytes | 16 MiB | The memory for what's learned, which holds some 450 full windows. The operation that was last taught longest ago is forgotten first. |
+| RoutineOperations | none | Services and operations, such as health checks, whose requests are kept only if they're failed or slow. |
 
 A *shape* is the tree of services and operations, whatever the order of the calls. Repeats of a call count as 1, 2 to 9, 10 to 99, 100 to 999 or more. So keep ids out of operations' names, or every trace will be unusual.
+
+## Health checks
+To stop storing routine requests, list their operations:
+
+```go
+settings := tracer.DefaultSettings()
+settings.RoutineOperations = []tracer.RoutineOperation{
+	{Service: "web", Operation: "GET /health"},
+	{Operation: "GET /ready"}, // in every service
+}
+```
+
+Names match exactly, except that an empty service matches every service. Order and repeats don't matter. A trace is *routine* if its first root matches an entry and names no parent, so a checkout that calls a health check isn't.
+
+- A routine trace waits and is decided like any other, and is then dropped unless it's failed or slow. SlowAfter and SlowLimits apply as usual, and its late spans follow the decision.
+- **A check with an error is always kept,** as any trace is. So a host whose checks keep failing stores every one.
+- Being in the sample doesn't keep it, though a kept one is still called sampled if its id is in the sample.
+- It's never called unusual, and takes no place in ShapeWindow, even if it's kept.
+- A matching operation is never learned or judged, even if a list that you give to ReplaceLearned names it.
+- The stats give RoutineTracesDropped. Those traces count in TracesDropped too.
+- The entries are searched one by one, so prefer an empty service to an entry for each. Ten cost nothing that could be measured. A thousand added about 4 µs a request, and 1 s to loading 16 MiB of learned times.
 
 ## Outliers
 The library learns how long each operation usually takes, by the first root's service and operation. As a trace is decided, it's first judged, and then teaches its time, whether it's kept or not. An outlier is kept with the reason IsOutlier. A kept trace's Usual has the median and limit that it was judged by, or is nil if it wasn't judged. The small collector prints those as `outlier, median 30ms, limit 40ms`.
 
 - **A lasting slowdown becomes usual.** Outliers teach too, so you get its first requests and not the rest. With the defaults and a full window, that's about eleven. For a limit that never moves, use SlowAfter or SlowLimits.
 - **Only the root's time is learned.** A slow call or async job doesn't make an outlier if the root took its usual time.
-- A trace with an error is judged, but teaches nothing. One is neither judged nor teaches if its first root names a parent, has a start that isn't positive, or ends before it starts.
+- A trace with an error is judged, but teaches nothing. One is neither judged nor teaches if its first root matches SlowLimits or RoutineOperations, names a parent, has a start that isn't positive, or ends before it starts.
 - An operation is charged for the times that it has so far, and may displace others while it still fits, so leave room for full windows. One that can't fit in MaxLearnedBytes by itself is forgotten, and displaces no other.
 - Learning took up to 2 µs a request, which is lost in the noise if requests have dozens of spans. That grows with the window, to about 30 µs at 100,000 times. Four such windows took 3 s to learn from a list, and the default 16 MiB of default windows took 0.1 s.
 
@@ -135,11 +157,16 @@ So if web calls db from 10 to 1510 ms, and then cache from 1509 by a clock that'
 These hold for every call that returns. The claims are in tracer.stet.
 
 **Which traces are kept**
-- If an error arrives before its trace is decided, that trace is kept, whatever the limits on memory. So is a trace whose id is in the sample.
+- If an error arrives before its trace is decided, that trace is kept, whatever the limits on memory, and even if it's routine.
 - So is a trace if any span that arrived before its decision reaches its first root's own slow limit, whatever its clocks say. That root is a longest span that names no parent, or if there's none, a longest root (src/tree.stet).
+- A trace that isn't routine is also kept if its id is in the sample, or if it's unusual.
 - A trace with no reason is dropped. A kept one is called failed, slow or sampled exactly if it is.
-- A kept trace is called unusual exactly if too few of the shapes that were recorded just before its own were the same. One that was cut short while it lacked a parent never is.
+- A kept trace is called unusual exactly if too few of the shapes that were recorded just before its own were the same. One that's routine, or was cut short while it lacked a parent, never is, and its shape isn't recorded. Every other trace's is recorded once, kept or not.
 - The sample depends only on the id and the rate, and a higher rate includes a lower one's sample.
+
+**Routine traces** (src/routine.stet says which those are)
+- One is kept only if it's failed or slow.
+- It never adds to the recent shapes or to what's learned, and is never judged. The learned list never has a matching operation, whatever list was given.
 
 **Outliers** (src/learning_rules.stet has the rules that these use)
 - Each trace that's decided is judged once, by what had been learned just before, and then teaches its time, with just the exceptions above. A push or a flush learns nothing else.
@@ -167,9 +194,9 @@ These hold for every call that returns. The claims are in tracer.stet.
 
 ## What's only tested
 - That the estimates cover real memory, as glibc counts it. hosts/go/memory_test.go does so for steady traffic of many sizes. test/live_memory.c does so for bursts and changing traffic, and leaves out the freed blocks that the allocator keeps. Both are skipped without glibc 2.33 or later.
-- That a trace is kept if it's only unusual.
+- That whole runs give the other traces exactly as an assembler with no RoutineOperations would, if it were never sent the routine ones. That's with ample memory for waiting or none, since routine traces do count toward MaxBytes and MaxDecisionBytes.
 - Which trees have the same shape. A shape is a 64-bit hash, and the proofs hold for any hash.
-- That the right traces' shapes are recorded, kept or not.
+- Which traces count as cut short while they lacked a parent, so that their shapes aren't recorded.
 - That a span is a root only if its parent is missing or a cycle was cut there, which of two equally long roots is first, and the order of children.
 - Estimating skew. The proofs hold for any shifts, so a wrong estimate can give a wrong critical path. Requests with known skews test that calls end up inside their callers, to within 1 ms if times were rounded, and that right clocks stay still beside plainly wrong ones, and when calls run on after their callers fail. Others test that stray spans and pieces don't undo a correction.
 - That the order of arrival doesn't change a trace that has the same spans.
