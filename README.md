@@ -154,14 +154,17 @@ So if web calls db from 10 to 1510 ms, and then cache from 1509 by a clock that'
 **Times alone can't always tell calls in a row from calls side by side.** A call that ran alongside the next one is put on the path if its end happens to be the nearest. And a call that the next one did wait for is left off if some other end, or the caller's start, is nearer.
 
 ## What's proved
-These hold for every call that returns. The claims are in tracer.stet.
+These hold for every call of the Stet library that returns. The Go package around it is only tested. The claims are in tracer.stet.
+
+Only the spans that arrived before a trace's decision count toward it. So an error or a slow root that comes after its trace was dropped is lost, even if it was a limit on memory that forced the decision. A trace's *first root* is its longest span that names no parent, or if there's none, the longest span at the top of one of its pieces (src/tree.stet).
 
 **Which traces are kept**
 - If an error arrives before its trace is decided, that trace is kept, whatever the limits on memory, and even if it's routine.
-- So is a trace if any span that arrived before its decision reaches its first root's own slow limit, whatever its clocks say. That root is a longest span that names no parent, or if there's none, a longest root (src/tree.stet).
+- A trace is kept if any of its spans reaches the slow limit, whatever its clocks say. That's the first root's limit in SlowLimits, or else SlowAfter.
 - A trace that isn't routine is also kept if its id is in the sample, or if it's unusual.
 - A trace with no reason is dropped. A kept one is called failed, slow or sampled exactly if it is.
-- A kept trace is called unusual exactly if too few of the shapes that were recorded just before its own were the same. One that's routine, or was cut short while it lacked a parent, never is, and its shape isn't recorded. Every other trace's is recorded once, kept or not.
+- A kept trace is called unusual exactly if fewer than UnusualBelow of the last ShapeWindow shapes were the same as its own. Each trace's shape is recorded once, kept or not.
+- Two kinds of trace are never unusual, and their shapes aren't recorded: routine ones, and those that a flush, MaxAge or a limit on memory cut short while they lacked a parent. That no other trace is taken for the second kind is only tested.
 - The sample depends only on the id and the rate, and a higher rate includes a lower one's sample.
 
 **Routine traces** (src/routine.stet says which those are)
@@ -169,18 +172,19 @@ These hold for every call that returns. The claims are in tracer.stet.
 - It never adds to the recent shapes or to what's learned, and is never judged. The learned list never has a matching operation, whatever list was given.
 
 **Outliers** (src/learning_rules.stet has the rules that these use)
-- Each trace that's decided is judged once, by what had been learned just before, and then teaches its time, with just the exceptions above. A push or a flush learns nothing else.
+- Each trace that's decided is judged once, by what had been learned just before, and then teaches its time. The only exceptions are those in the section on outliers above. A push or a flush learns nothing else.
 - An outlier is kept, whatever the limits on memory, and no other trace is called one. A kept trace gives the true median and limit of the times that it was judged by, or none if it wasn't judged.
 - The estimated size of what's learned is within MaxLearnedBytes after every call. Operations are only forgotten to make room, starting with the one that was last taught longest ago, or if they can't fit by themselves.
 - The list has exactly what's learned. An assembler with the same settings that's given it has then learned exactly the same, in the same order. So it finds the same outliers in the same traces, if it decides them in the same order.
 - Any other list is learned as if from requests. One is refused exactly if it has a negative time, and then nothing changes. Replacing what's learned never changes anything else.
 
 **What a kept trace has**
-- It has all the spans that arrived before its decision, once each and unchanged, and no others. It comes out once, and stops waiting.
+- It has all the spans that arrived before its decision, once each and unchanged, and no others.
+- It stops waiting, and doesn't come out again while its decision is remembered. After that, a late or repeated span starts a new trace with the same id, which may be kept too.
 - A walk down from its roots finds each node exactly once, and finds a child only below a span whose id it names.
 - Clock correction changes no span's duration, even a late one's.
-- The critical path covers the root's time with no gap or overlap, and charges a span only for time when it was running. Below the root, it charges nothing to async work or to what that called.
-- The whole path comes from one walk by the rule above. Each step chooses an awaited call that had begun, or the caller's start, and never passes over one that ended nearer to the moment reached, or as near and earlier. That's by the cut times, and among the calls that still take some time.
+- The critical path covers the first root's time with no gap or overlap, and charges a span only for time when it was running. Below the root, it charges nothing to async work or to what that called.
+- The whole path follows the rules in the section on it above. Of the calls that compete there, it never passes over one for another that ended further from the moment reached. The choice among calls that end together is only tested.
 
 **When a trace is decided**
 - After a push, no trace is waiting that's quiet, too old or too large. Its age runs from its first span's arrival, and its silence from its last new span's.
@@ -188,7 +192,7 @@ These hold for every call that returns. The claims are in tracer.stet.
 - After a push, the estimated sizes of the waiting spans and of the decisions are within their limits. After a flush, nothing is waiting.
 
 **Late spans**
-- Every decision is remembered until the estimate has no room for it, and an earlier call's are forgotten before a later one's. If a kept trace's decision is forgotten by the call that made it, the claim allows for a shift for each of its hosts.
+- A decision is only forgotten to keep the estimate within MaxDecisionBytes, and an earlier call's go before a later one's. For one that's forgotten by the very call that made it, the proof may count its size as if all of its hosts had been shifted.
 - While a decision is remembered, it says what was done with the trace and never changes. The trace's late spans are all returned if it was kept, and none are if it wasn't. A late span is returned once for each time that it's pushed.
 - A late span gets the shift that its host had in the kept trace, unless that would overflow. If its host wasn't in the trace, it isn't moved.
 
@@ -196,12 +200,10 @@ These hold for every call that returns. The claims are in tracer.stet.
 - That the estimates cover real memory, as glibc counts it. hosts/go/memory_test.go does so for steady traffic of many sizes. test/live_memory.c does so for bursts and changing traffic, and leaves out the freed blocks that the allocator keeps. Both are skipped without glibc 2.33 or later.
 - That whole runs give the other traces exactly as an assembler with no RoutineOperations would, if it were never sent the routine ones. That's with ample memory for waiting or none, since routine traces do count toward MaxBytes and MaxDecisionBytes.
 - Which trees have the same shape. A shape is a 64-bit hash, and the proofs hold for any hash.
-- Which traces count as cut short while they lacked a parent, so that their shapes aren't recorded.
 - That a span is a root only if its parent is missing or a cycle was cut there, which of two equally long roots is first, and the order of children.
 - Estimating skew. The proofs hold for any shifts, so a wrong estimate can give a wrong critical path. Requests with known skews test that calls end up inside their callers, to within 1 ms if times were rounded, and that right clocks stay still beside plainly wrong ones, and when calls run on after their callers fail. Others test that stray spans and pieces don't undo a correction.
 - That the order of arrival doesn't change a trace that has the same spans.
-- Which of the calls that end together is on the critical path. Whole paths are compared with a plain model.
-- A kept trace's Ending and IsWhole, which are compared with a plain model too.
+- A kept trace's Ending and IsWhole. Those and whole critical paths are compared with a plain model.
 - The order in which one flush decides its traces, which is the order in which they teach. Learning is also compared with a plain model, across restarts.
 - The sample's size, and the stats.
 - The Go package and the collector, including the list's trip through JSON, several goroutines at once and traces of 100,000 spans.
