@@ -20,6 +20,7 @@
 14. Given the old assembler's list and settings, a new one finds the same outliers among new requests as the old one would have.
 15. A routine trace never adds to the recent shapes or to what's learned, even if it's kept.
 16. A trace that isn't routine is decided by the same rules, whatever RoutineOperations has.
+17. Slow storage may delay a failed request that was sent in time, but the collector doesn't lose it for that.
 
 ## Other rules
 - An error that arrives after its trace was dropped is dropped too, like any late span, and counted.
@@ -45,4 +46,5 @@
 - In RoutineOperations, an empty operation matches only an operation with an empty name.
 - A trace is routine or not by the spans that came before its decision, whatever its root's times are, and even if it isn't whole. So a piece of a health check that's decided without its root isn't routine.
 - Durations in the settings, and the time of a push, count in whole microseconds.
+- Time that the small collector spends writing its output or its log doesn't count toward any trace's deadlines. Meanwhile it reads only some 500 spans ahead, and then makes its sender wait.
 - When the small collector is told to stop, it reads no more, and handles what it has read. It logs and skips a line that was cut short, and prints a name that has control characters in quotes.

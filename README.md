@@ -46,6 +46,25 @@ fmt.Println(kept[0].Reasons.IsFailed) // true
 
 hosts/go/types.go describes what goes in and comes out. Goroutines may share an Assembler. Push in batches, since a call costs about 10 µs. In batches of 500, one Assembler took about two million spans a second (`go test -bench .`).
 
+### When storage is slow
+**Don't let the time that you wait for storage count toward deadlines.** The library only knows the times that you give Push. If you stop taking in spans while you store, and then push with `time.Now()`, traces seem to have gone quiet while their errors were still unread. They're dropped, and only LateErrorsDropped shows it. So add up those waits, and take them off the time of every push:
+
+```go
+output, err := assembler.Push(batch, time.Now().Add(-waited))
+if err != nil {
+	log.Fatal(err)
+}
+began := time.Now()
+store(output)
+waited += time.Since(began)
+```
+
+- Count every wait that holds up your input, even for a log. Storing from another goroutine doesn't avoid this, since its queue must have a limit, and you then wait for room in it.
+- Keep memory bounded meanwhile by making senders wait. A sender that gives up loses its spans, and so does one whose spans are still unread when you stop.
+- A backlog comes in faster than it was sent, so more of it waits at once, and MaxBytes still applies.
+
+The small collector does this, in cmd/collector/clock.go.
+
 ## Settings
 | Setting | Default | Meaning |
 |-|-|-|
@@ -206,6 +225,6 @@ Only the spans that arrived before a trace's decision count toward it. So an err
 - A kept trace's Ending and IsWhole. Those and whole critical paths are compared with a plain model.
 - The order in which one flush decides its traces, which is the order in which they teach. Learning is also compared with a plain model, across restarts.
 - The sample's size, and the stats.
-- The Go package and the collector, including the list's trip through JSON, several goroutines at once and traces of 100,000 spans.
+- The Go package and the collector, including the list's trip through JSON, several goroutines at once, traces of 100,000 spans, and that a stalled output or log loses no failed request.
 
 It isn't proved that a call returns. Indexes and sums are checked at run time. If a bug failed one of those checks, or the library ran out of memory, the call would return an error and that Assembler's waiting traces would be lost.

@@ -138,6 +138,9 @@ func New(settings Settings) (*Assembler, error) {
 
 // Push takes in spans that arrived at now, and then decides every trace that's due. It keeps no
 // reference to spans. Push nil every second or so, to decide traces when nothing is arriving.
+//
+// If you stop taking in spans while you wait for storage, leave that time out of now. Otherwise
+// traces go quiet while their errors are still unread, and are lost. README.md shows how.
 func (a *Assembler) Push(spans []Span, now time.Time) (output Output, err error) {
 	var memory arena
 	defer memory.free()

@@ -39,8 +39,11 @@ func collect(stopping context.Context, settings tracer.Settings, in io.Reader, o
 	}
 	defer assembler.Close()
 
-	arrivals, readError := make(chan tracer.Span, batchSize), make(chan error, 1)
-	go func() { readError <- readSpans(stoppable{in, stopping}, arrivals) }()
+	// Only this goroutine writes, even to the log, so that the clock is paused for every wait. The
+	// reader then stops once arrivals is full, which bounds the memory.
+	var clock clock
+	arrivals, skipped, readError := make(chan tracer.Span, batchSize), make(chan error), make(chan error, 1)
+	go func() { readError <- readSpans(stoppable{in, stopping}, arrivals, skipped) }()
 	ticker := time.NewTicker(time.Second)
 	defer ticker.Stop()
 
@@ -50,6 +53,9 @@ func collect(stopping context.Context, settings tracer.Settings, in io.Reader, o
 		select {
 		case span := <-arrivals:
 			batch = append(batch, span)
+		case problem := <-skipped:
+			clock.pauseFor(func() { log.Print(problem) })
+			continue
 		case <-ticker.C: // An empty batch lets quiet traces be decided.
 		case inputError = <-readError:
 			isOpen = false
@@ -58,11 +64,12 @@ func collect(stopping context.Context, settings tracer.Settings, in io.Reader, o
 			batch = append(batch, <-arrivals)
 		}
 
-		output, err := assembler.Push(batch, time.Now())
+		output, err := assembler.Push(batch, clock.now())
 		if err != nil {
 			return err
 		}
-		if err := store(out, output); err != nil {
+		clock.pauseFor(func() { err = store(out, output) })
+		if err != nil {
 			return err
 		}
 	}
@@ -77,14 +84,14 @@ func collect(stopping context.Context, settings tracer.Settings, in io.Reader, o
 	return inputError
 }
 
-// readSpans logs and skips a bad line, so that one broken sender doesn't stop the collector.
-func readSpans(in io.Reader, arrivals chan<- tracer.Span) error {
+// readSpans reports and skips a bad line, so that one broken sender doesn't stop the collector.
+func readSpans(in io.Reader, arrivals chan<- tracer.Span, skipped chan<- error) error {
 	reader := bufio.NewReader(in)
 	for number := 1; ; number++ {
 		line, readError := reader.ReadBytes('\n')
 		if line = bytes.TrimSpace(line); len(line) > 0 {
 			if span, err := parseSpan(line); err != nil {
-				log.Printf("skipped line %d: %v", number, err)
+				skipped <- fmt.Errorf("skipped line %d: %w", number, err)
 			} else {
 				arrivals <- span
 			}
