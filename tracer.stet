@@ -12,7 +12,7 @@ import ./src/learned {
   Learned, Listing, NegativeTime, Record, after_list, after_trace, are_possible, judges, records_in,
 }
 import ./src/node { Node }
-import ./src/pending { Ending }
+import ./src/pending { Ending, Pending }
 import ./src/policy { Reasons, is_always_slow, is_outlier, is_sampled, is_under_its_limit }
 import ./src/routine { begins_routine_trace, is_routine_root, matches_an_entry }
 import ./src/settings { Settings }
@@ -103,6 +103,9 @@ export fn Assembler.push(edit self, batch: [Span], now: Moment) -> Output {
 
   // Nor is a trace dropped if any of its spans reaches its first root's own slow limit.
   claim @drops_no_slow_trace(before, batch, result.kept)
+
+  // A request that's too large or too old to wait for isn't dropped before its root comes.
+  claim @drops_no_unfinished_trace(before, batch, now, result.kept)
 
   // Each decided trace is judged and then teaches. Every outlier is kept, and no other is called
   // one.

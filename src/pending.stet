@@ -118,3 +118,12 @@ pub spec fn Pending.is_due(self, ending: Ending, now: Moment, settings: Settings
 pub spec fn Pending.may_wait(self, now: Moment, settings: Settings) -> Bool {
   every ending: Ending { not @is_due(ending, now, settings) }
 }
+
+// The trace is too large, or grew too old before it went quiet.
+pub spec fn Pending.is_beyond_waiting(self, now: Moment, settings: Settings) -> Bool {
+  opaque
+
+  @is_due(:too_large, now, settings)
+    or (@is_due(:too_old, now, settings)
+      and not @is_due(:quiet, @first_seen + settings.max_age, settings))
+}

@@ -36,6 +36,27 @@ spec fn Assembler.drops_no_slow_trace(
   }
 }
 
+// Each trace that can't be waited for, and whose root hasn't come, has just been kept.
+spec fn Assembler.drops_no_unfinished_trace(
+  self,
+  before: Assembler,
+  batch: [Span],
+  now: Moment,
+  kept: [Trace],
+) -> Bool {
+  any admitted: Buffer {
+    (every span: Span { admitted.holds(span) == before.is_in_time(span, batch) })
+      and admitted.notes_arrivals(before.buffer, batch, now)
+      and every id, waiting in admitted.traces {
+        if is_unfinished(waiting, now, @settings) { any trace in kept { trace.id == id } }
+      }
+  }
+}
+
+spec fn is_unfinished(trace: Pending, now: Moment, settings: Settings) -> Bool {
+  trace.is_beyond_waiting(now, settings) and every span in trace.spans { span.parent_id is not none }
+}
+
 spec fn has_span(traces: [Trace], span: Span) -> Bool {
   any trace in traces { trace.has(span) }
 }

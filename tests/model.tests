@@ -1,6 +1,6 @@
 // Runs the assembler beside a slow model that keeps one plain list of spans and scans it.
 
-import /src/pending { Ending }
+import /src/pending { Ending, Pending, bytes_for }
 import /src/samples { Service, at_second, call, in_trace }
 import /src/settings { Settings, SlowLimit }
 import /src/span { Span }
@@ -26,7 +26,12 @@ fn span_of(sent: Sent) -> Span {
 data Arrival { span: Span, second: Int }
 data Stored { trace: u64, spans: Set<Span>, size: Int, ending: Ending, is_whole: Bool }
 
-data Model { has_memory: Bool, waiting: List<Arrival> = [], was_kept: Map<u64, Bool> = Map() }
+data Model {
+  has_memory: Bool,
+  max_spans: Int,
+  waiting: List<Arrival> = [],
+  was_kept: Map<u64, Bool> = Map(),
+}
 
 // Returns the late spans that should be stored.
 fn Model.receive(edit self, spans: List<Span>, second: Int) -> List<Span> {
@@ -52,13 +57,17 @@ fn Model.decide(edit self, second: Int?) -> List<Stored> {
     old_at = arrivals[0].second + max_age
     ending: Ending = match second {
       none => :flushed
+      some(_) if spans.size > @max_spans => :too_large
       some(now) if quiet_at <= min(now, old_at) => :quiet
       some(now) if old_at <= now => :too_old
       some(_) if not @has_memory => :memory_pressure
       some(_) => continue
     }
 
-    is_kept = spans.any(span => span.is_error or span.end - span.start >= slow_nanos)
+    is_unfinished =
+      ending is :too_large | :too_old and spans.all(span => span.parent_id is not none)
+    is_kept =
+      is_unfinished or spans.any(span => span.is_error or span.end - span.start >= slow_nanos)
     @was_kept[trace] = is_kept
     @waiting.retain(it => it.span.trace_id.low != trace)
     if is_kept {
@@ -79,13 +88,15 @@ fn as_stored(traces: List<Trace>) -> List<Stored> {
   })
 }
 
-test "the assembler agrees with the model" (steps: List<Step>, has_memory: Bool) {
-  var model = Model { has_memory }, second = 0
+test "the assembler agrees with the model" (steps: List<Step>, has_memory: Bool, room: Few?) {
+  max_spans = Int(room else 1000)
+  var model = Model { has_memory, max_spans }, second = 0
   var assembler = Assembler.new(Settings {
     quiet_after: quiet_after * 1s,
     give_up_after: give_up_after * 1s,
     max_age: max_age * 1s,
     max_bytes: if has_memory { 1 << 40 } else { 0 },
+    max_trace_bytes: Pending.new(at_second(0)).bytes + max_spans * bytes_for(call(1, 0)),
     slow_after: 1us,
     unusual_below: 0,
     sample_per_million: 0,
