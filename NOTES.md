@@ -21,11 +21,13 @@
 15. A routine trace never adds to the recent shapes or to what's learned, even if it's kept.
 16. A trace that isn't routine is decided by the same rules, whatever RoutineOperations has.
 17. Slow storage may delay a failed request that was sent in time, but the collector doesn't lose it for that.
+18. A request that's too large or too old to wait for is never dropped for that before its root comes.
 
 ## Other rules
 - An error that arrives after its trace was dropped is dropped too, like any late span, and counted.
 - A span that comes after its trace's decision has been forgotten starts a new trace, which is judged by itself.
 - A whole batch is taken in before anything is decided, so a span that comes after its trace's deadline is still in time if no call has decided the trace yet.
+- A trace that goes quiet at the very moment that it reaches MaxAge ends as Quiet, so it isn't unfinished. A cycle of parents has no root, so it can be unfinished though it's whole.
 - No span is refused, whatever its times or parent. The Go package replaces bad UTF-8 in names, and reads a parent of 0 as none.
 - An exact repeat of a waiting span is ignored. A repeat that comes late is passed on like any late span, so storage should tolerate it.
 - Different spans with one id are all kept, and the earliest gets the children, or the longest of those that start together. A cycle of parents is cut at one span, which becomes a root.

@@ -1,5 +1,5 @@
 # tracer
-A library that assembles spans into request traces, for a collector written in Go. You push spans as they arrive. It builds each request's tree, decides when the trace has gone quiet, corrects skewed clocks, finds the critical path, and gives back the traces that are failed, slow, slower than usual for their operation, unusually shaped or in a repeatable sample. It has no network, storage or clock of its own.
+A library that assembles spans into request traces, for a collector written in Go. You push spans as they arrive. It builds each request's tree, decides when the trace has gone quiet, corrects skewed clocks, finds the critical path, and gives back the traces that are failed, slow, slower than usual for their operation, unusually shaped, too large or too long to wait for, or in a repeatable sample. It has no network, storage or clock of its own.
 
 ## Build and try it
 You need Stet, Go 1.24 or later, and a C compiler.
@@ -86,6 +86,12 @@ The small collector does this, in cmd/collector/clock.go.
 | RoutineOperations | none | Services and operations, such as health checks, whose requests are kept only if they're failed or slow. |
 
 A *shape* is the tree of services and operations, whatever the order of the calls. Repeats of a call count as 1, 2 to 9, 10 to 99, 100 to 999 or more. So keep ids out of operations' names, or every trace will be unusual.
+
+## Very large or long requests
+A root ends last, so MaxTraceBytes or MaxAge may cut a request short before anyone knows whether it will fail. If a trace's Ending is TooLarge or TooOld and every span names a parent, it's kept, with the reason IsUnfinished. The small collector prints that as `unfinished`. The rest of its spans come in Late, and so does the root.
+
+- **The price is that a runaway trace's later spans are all stored,** for as long as its decision is remembered, and even if it ends well. Watch LateSpansKept, and cap a trace in your storage if you need to.
+- A trace that has a span with no parent is judged as usual, however large or old it is. So is one that goes quiet, is flushed or is forced out by MaxBytes, so keep MaxBytes well above MaxTraceBytes.
 
 ## Health checks
 To stop storing routine requests, list their operations:
@@ -181,7 +187,8 @@ Only the spans that arrived before a trace's decision count toward it. So an err
 - If an error arrives before its trace is decided, that trace is kept, whatever the limits on memory, and even if it's routine.
 - A trace is kept if any of its spans reaches the slow limit, whatever its clocks say. That's the first root's limit in SlowLimits, or else SlowAfter.
 - A trace that isn't routine is also kept if its id is in the sample, or if it's unusual.
-- A trace with no reason is dropped. A kept one is called failed, slow or sampled exactly if it is.
+- A trace in which every span names a parent is kept if it outgrows MaxTraceBytes, or reaches MaxAge before it goes quiet, however short memory is.
+- A trace with no reason is dropped. A kept one is called failed, slow or sampled exactly if it is. It's called unfinished exactly if its Ending is TooLarge or TooOld and every span names a parent.
 - A kept trace is called unusual exactly if fewer than UnusualBelow of the last ShapeWindow shapes were the same as its own. Each trace's shape is recorded once, kept or not.
 - Two kinds of trace are never unusual, and their shapes aren't recorded: routine ones, and those that a flush, MaxAge or a limit on memory cut short while they lacked a parent. That no other trace is taken for the second kind is only tested.
 - The sample depends only on the id and the rate, and a higher rate includes a lower one's sample.

@@ -157,7 +157,10 @@ export fn Assembler.push(edit self, batch: [Span], now: Moment) -> Output {
 
   // The whole batch goes in first, so that an error at its end still saves its trace.
   late = @admit(batch, now)
-  Output { kept: @decide_due(now), late }
+  spec admitted = @buffer
+  kept = @decide_due(now)
+  prove has_the_unfinished(kept, admitted, now, @settings)
+  Output { kept, late }
 }
 
 // Decides every trace that's still waiting, as a collector has to before it stops.
@@ -277,6 +280,7 @@ fn Assembler.decide_due(edit self, now: Moment?) -> List<Trace> {
   claim @forgets_only_for_room(before, [], result)
   claim @buffer.keeps_times_of(before.buffer)
   claim if now is some(time) { @buffer.may_all_wait(time, @settings) }
+  claim if now is some(time) { has_the_unfinished(result, before.buffer, time, @settings) }
   claim if now is none { @buffer.traces.is_empty() } else { @buffer.bytes <= @settings.max_bytes }
   claim @decisions.bytes <= @settings.max_decision_bytes and @settings == before.settings
 
@@ -291,7 +295,12 @@ fn Assembler.decide_due(edit self, now: Moment?) -> List<Trace> {
     invariant @lists_what_it_decided(before, []) and @has_learned_in_turn(before)
     invariant has_the_outliers(kept, @just_decided, @settings)
     invariant @has_made(@decisions.ledger(), before, [], kept)
-    invariant @buffer.keeps_times_of(before.buffer)
+    invariant @buffer.keeps_times_of(before.buffer) and @buffer.is_part_of(before.buffer)
+    invariant every other, waiting in before.buffer.traces {
+      if now is some(time) and is_unfinished(waiting, time, @settings) {
+        @buffer.traces.has(other) or any trace in kept { trace.id == other }
+      }
+    }
 
     invariant every span: Span {
       @buffer.holds(span) == (@buffer.traces.has(span.trace_id) and before.buffer.holds(span))
@@ -348,7 +357,11 @@ fn Assembler.decide(edit self, id: TraceId, ending: Ending) -> Trace? {
   }
 
   claim result is not none or before.is_fast(id, [])
-  claim @buffer.keeps_times_of(before.buffer)
+  claim if result is none and ending is :too_large | :too_old {
+    any span in before.buffer.traces[id].spans { span.parent_id is none }
+  }
+
+  claim @buffer.keeps_times_of(before.buffer) and @buffer.is_part_of(before.buffer)
   claim before.shapes.all.is_prefix_of(@shapes.all)
   claim if result is some(trace) {
     trace.is_judged_by(@shapes.all, before.shapes.all.size, @settings)
@@ -397,7 +410,7 @@ fn Assembler.decide(edit self, id: TraceId, ending: Ending) -> Trace? {
   prove closed.spans.sorted((a, b) => a.comes_before(b))
   prove decided.sums_up(closed.spans)
 
-  reasons = Reasons.of(closed.spans, root, sightings, usual, @settings)
+  reasons = Reasons.of(closed.spans, root, ending, sightings, usual, @settings)
   prove root.trace_id == id
   prove before.has_trace(decided, [])
   if not reasons.are_enough(is_routine) {

@@ -73,6 +73,10 @@ pub fn Buffer.next_due(self, now: Moment, settings: Settings) -> (TraceId, Endin
     @must_close(id, ending, now, settings)
   }
 
+  claim if result is some((id, ending)) and @traces[id].is_beyond_waiting(now, settings) {
+    ending is :too_large | :too_old
+  }
+
   id = try @soonest()
   (due, ending) = @traces[id].deadline(settings)
   if due <= now { return (id, ending) }
@@ -97,7 +101,7 @@ pub fn Buffer.soonest(self) -> TraceId? {
 pub fn Buffer.close(edit self, id: TraceId, ending: Ending, settings: Settings) -> Closed {
   require @traces.has(id)
 
-  claim result.id == id and result.spans.all_distinct(span => span)
+  claim result.id == id and result.ending == ending and result.spans.all_distinct(span => span)
   claim every span: Span {
     result.spans.has(span) == (span.trace_id == id and (old self).holds(span))
   }
@@ -110,7 +114,7 @@ pub fn Buffer.close(edit self, id: TraceId, ending: Ending, settings: Settings) 
     @traces.has(other) == (other != id and (old @traces).has(other))
   }
 
-  claim @keeps_times_of(old self)
+  claim @keeps_times_of(old self) and @is_part_of(old self)
 
   claim if (old self).has_deadlines(settings) { @has_deadlines(settings) }
 
@@ -172,6 +176,10 @@ pub spec fn Buffer.keeps_times_of(self, earlier: Buffer) -> Bool {
       and trace.first_seen == was.first_seen
       and trace.last_seen == was.last_seen
   }
+}
+
+pub spec fn Buffer.is_part_of(self, earlier: Buffer) -> Bool {
+  every id, trace in @traces { identical(earlier.traces.get(id), some(trace)) }
 }
 
 // The trace has to be decided now, and the ending says why.

@@ -1,6 +1,7 @@
 // Decides whether a trace is worth storing.
 
 import splitmix
+import ./pending { Ending }
 import ./settings { PerMillion, Settings }
 import ./span { Span, TraceId }
 import ./tree { first_root_of }
@@ -13,6 +14,7 @@ pub data Reasons {
   is_unusual: Bool,
   is_sampled: Bool,
   is_outlier: Bool,
+  is_unfinished: Bool,
 }
 
 // `sightings` is how many recent traces had this one's shape, or none if it isn't judged by shape.
@@ -20,11 +22,12 @@ pub data Reasons {
 pub fn Reasons.of(
   spans: [Span],
   root: Span,
+  ending: Ending,
   sightings: Int?,
   usual: Usual?,
   settings: Settings,
 ) -> Reasons {
-  claim result.are_true_of(spans, root, settings)
+  claim result.are_true_of(spans, root, ending, settings)
   claim result.is_unusual == (sightings is some(count) and count < settings.unusual_below)
   claim result.is_outlier == is_outlier(root, usual, settings)
 
@@ -36,13 +39,16 @@ pub fn Reasons.of(
     is_unusual: sightings is some(count) and count < settings.unusual_below,
     is_sampled: is_sampled(root.trace_id, settings.sample_per_million),
     is_outlier: usual is some(it) and root.duration() > it.limit + nanos(settings.outlier_margin),
+    // A root comes last, and until it does there's no telling whether the request will fail.
+    is_unfinished: ending is :too_large | :too_old
+      and spans.all(span => span.parent_id is not none),
   }
 }
 
 // Returns whether a trace with these reasons is kept. An error keeps even a routine one.
 pub fn Reasons.are_enough(self, is_routine: Bool) -> Bool {
   if is_routine { return @is_failed or @is_slow }
-  @is_failed or @is_slow or @is_unusual or @is_sampled or @is_outlier
+  @is_failed or @is_slow or @is_unusual or @is_sampled or @is_outlier or @is_unfinished
 }
 
 fn nanos(duration: Duration) -> i128 { i128(duration.micros()) * 1000 }
@@ -62,10 +68,19 @@ pub fn is_sampled(id: TraceId, per_million: PerMillion) -> Bool {
   splitmix.mix(splitmix.mix(id.high) ^ id.low) % 1_000_000 < per_million
 }
 
-// The trace is called failed, slow or sampled exactly if it is.
-pub spec fn Reasons.are_true_of(self, spans: [Span], root: Span, settings: Settings) -> Bool {
+// The trace is called failed, slow, sampled or unfinished exactly if it is.
+pub spec fn Reasons.are_true_of(
+  self,
+  spans: [Span],
+  root: Span,
+  ending: Ending,
+  settings: Settings,
+) -> Bool {
   @is_failed == (any span in spans { span.is_error })
     and @is_sampled == is_sampled(root.trace_id, settings.sample_per_million)
+    and @is_unfinished
+      == ((ending == :too_large or ending == :too_old)
+        and not any span in spans { span.parent_id is none })
     and @is_slow == any span in spans { lasts(span, limit_for(root, settings)) }
 }
 
@@ -118,6 +133,8 @@ pub proof fn samples_are_nested(id: TraceId, lower: PerMillion, higher: PerMilli
 pub proof fn sample_is_repeatable(
   a: [Span],
   b: [Span],
+  ending_a: Ending,
+  ending_b: Ending,
   seen_a: Int?,
   seen_b: Int?,
   usual_a: Usual?,
@@ -126,6 +143,6 @@ pub proof fn sample_is_repeatable(
 ) {
   require a.size > 0, b.size > 0, a[0].trace_id == b[0].trace_id
 
-  claim Reasons.of(a, a[0], seen_a, usual_a, settings).is_sampled
-    == Reasons.of(b, b[0], seen_b, usual_b, settings).is_sampled
+  claim Reasons.of(a, a[0], ending_a, seen_a, usual_a, settings).is_sampled
+    == Reasons.of(b, b[0], ending_b, seen_b, usual_b, settings).is_sampled
 }

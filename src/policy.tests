@@ -4,7 +4,7 @@ import ./settings { SlowLimit }
 const second = 1_000_000_000
 
 fn judge(spans: List<Span>, sightings: Int? = none, limits: List<SlowLimit> = []) -> Reasons {
-  Reasons.of(spans, spans[0], sightings, none, Settings {
+  Reasons.of(spans, spans[0], :quiet, sightings, none, Settings {
     slow_limits: limits,
     sample_per_million: 0,
   })

@@ -47,14 +47,21 @@ spec fn Assembler.drops_no_unfinished_trace(
   any admitted: Buffer {
     (every span: Span { admitted.holds(span) == before.is_in_time(span, batch) })
       and admitted.notes_arrivals(before.buffer, batch, now)
-      and every id, waiting in admitted.traces {
-        if is_unfinished(waiting, now, @settings) { any trace in kept { trace.id == id } }
-      }
+      and has_the_unfinished(kept, admitted, now, @settings)
+  }
+}
+
+spec fn has_the_unfinished(kept: [Trace], buffer: Buffer, now: Moment, settings: Settings) -> Bool {
+  every id, waiting in buffer.traces {
+    if is_unfinished(waiting, now, settings) {
+      any trace in kept { trace.id == id }
+    }
   }
 }
 
 spec fn is_unfinished(trace: Pending, now: Moment, settings: Settings) -> Bool {
-  trace.is_beyond_waiting(now, settings) and every span in trace.spans { span.parent_id is not none }
+  trace.is_beyond_waiting(now, settings)
+    and every span in trace.spans { span.parent_id is not none }
 }
 
 spec fn has_span(traces: [Trace], span: Span) -> Bool {

@@ -94,8 +94,8 @@ pub spec fn Trace.is_shifted_by(self, shifts: Shifts) -> Bool {
   shifts.are_for(@spans()) and every node in @nodes { node.is_shifted_by(shifts) }
 }
 
-// The trace has a reason to be kept, and is called failed, slow or sampled exactly if it is. If
-// it's routine, then it's failed or slow.
+// The trace has a reason to be kept, and is called failed, slow, sampled or unfinished exactly if
+// it is. If it's routine, then it's failed or slow.
 pub spec fn Trace.has_true_reasons(self, settings: Settings) -> Bool {
   opaque
 
@@ -103,10 +103,11 @@ pub spec fn Trace.has_true_reasons(self, settings: Settings) -> Bool {
       or @reasons.is_slow
       or @reasons.is_unusual
       or @reasons.is_sampled
-      or @reasons.is_outlier)
+      or @reasons.is_outlier
+      or @reasons.is_unfinished)
     and @roots.size > 0
     and @roots[0] < @nodes.size
-    and @reasons.are_true_of(@spans(), @spans()[@roots[0]], settings)
+    and @reasons.are_true_of(@spans(), @spans()[@roots[0]], @ending, settings)
     and if @is_routine(settings) { @reasons.is_failed or @reasons.is_slow }
 }
 

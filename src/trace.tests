@@ -18,6 +18,7 @@ test "children and the critical path go by the corrected times" {
     is_unusual: true,
     is_sampled: false,
     is_outlier: false,
+    is_unfinished: false,
   }
 
   trace = Trace.assemble(closed, tree, Shifts.of(spans, tree), reasons, none)

@@ -34,7 +34,7 @@ static void start(int64_t max_bytes, int64_t max_decision_bytes, int64_t max_lea
       .max_age = 1,
       .slow_after = 1,
       .max_bytes = max_bytes,
-      .max_trace_bytes = max_bytes,
+      .max_trace_bytes = limit,
       .max_decision_bytes = max_decision_bytes,
       .learn_window = window,
       .outlier_margin = 1,

@@ -148,6 +148,7 @@ test "a request that reaches its own slow limit is kept, though a call seems to 
     is_unusual: false,
     is_sampled: false,
     is_outlier: false,
+    is_unfinished: false,
   }
 
   expect assembler.push([], at_second(5)).kept.map(trace => trace.reasons)

@@ -24,7 +24,15 @@ fn span_of(sent: Sent) -> Span {
 }
 
 data Arrival { span: Span, second: Int }
-data Stored { trace: u64, spans: Set<Span>, size: Int, ending: Ending, is_whole: Bool }
+
+data Stored {
+  trace: u64,
+  spans: Set<Span>,
+  size: Int,
+  ending: Ending,
+  is_whole: Bool,
+  is_unfinished: Bool,
+}
 
 data Model {
   has_memory: Bool,
@@ -71,7 +79,14 @@ fn Model.decide(edit self, second: Int?) -> List<Stored> {
     @was_kept[trace] = is_kept
     @waiting.retain(it => it.span.trace_id.low != trace)
     if is_kept {
-      stored.push(Stored { trace, spans: Set.of(spans), size: spans.size, ending, is_whole })
+      stored.push(Stored {
+        trace,
+        spans: Set.of(spans),
+        size: spans.size,
+        ending,
+        is_whole,
+        is_unfinished,
+      })
     }
   }
 
@@ -85,6 +100,7 @@ fn as_stored(traces: List<Trace>) -> List<Stored> {
     size: trace.nodes.size,
     ending: trace.ending,
     is_whole: trace.is_whole,
+    is_unfinished: trace.reasons.is_unfinished,
   })
 }
 

@@ -25,6 +25,7 @@ const no_reason = Reasons {
   is_unusual: false,
   is_sampled: false,
   is_outlier: false,
+  is_unfinished: false,
 }
 
 const outlier = Reasons { ..no_reason, is_outlier: true }

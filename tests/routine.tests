@@ -21,6 +21,7 @@ const no_reason = Reasons {
   is_unusual: false,
   is_sampled: false,
   is_outlier: false,
+  is_unfinished: false,
 }
 
 const slow = Reasons { ..no_reason, is_slow: true }

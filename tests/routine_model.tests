@@ -71,6 +71,7 @@ test "a routine trace is kept only if it's failed or slow, and changes nothing f
         is_unusual: false,
         is_sampled: is_sampled(spans[0].trace_id, settings.sample_per_million),
         is_outlier: false,
+        is_unfinished: false,
       }
 
       if reasons.is_failed or reasons.is_slow {

@@ -1,6 +1,7 @@
 // Requests that are too large or too old to wait for. Times are in milliseconds.
 
 import /src/pending
+import /src/policy { Reasons }
 import /src/samples { at_second, call, failed }
 import /src/settings { Settings }
 import /src/span { Span }
@@ -9,6 +10,15 @@ import /tracer { Assembler }
 const ms = 1_000_000
 
 const strict = Settings { unusual_below: 0, sample_per_million: 0 }
+
+const unfinished = Reasons {
+  is_failed: false,
+  is_slow: false,
+  is_unusual: false,
+  is_sampled: false,
+  is_outlier: false,
+  is_unfinished: true,
+}
 
 // Returns the nth call of the request whose root has the id 1.
 fn nth_call(n: Int, start: Int, time: Int) -> Span {
@@ -26,8 +36,8 @@ test "a request that fails after 30,000 calls is stored, with each span once" {
   for second, batch in batches {
     bytes = assembler.stats().waiting_bytes + batch.sum(span => pending.bytes_for(span))
     output = assembler.push(batch, at_second(second))
-    expect output.kept.map(it => (it.ending, it.is_whole))
-      == if bytes > strict.max_trace_bytes { [(:too_large, false)] } else { [] }
+    expect output.kept.map(it => (it.reasons, it.ending, it.is_whole))
+      == if bytes > strict.max_trace_bytes { [(unfinished, :too_large, false)] } else { [] }
     stored.append((output.kept.flat_map(it => it.nodes) + output.late).map(node => node.span))
   }
 
@@ -40,8 +50,43 @@ test "a job that fails after 15 minutes is stored, with each span once" {
   for second in 0..=900 {
     span = if second < 900 { nth_call(second, second * 1000, 5) } else { failed_root(900_000) }
     output = assembler.push([span], at_second(second))
-    expect output.kept.map(it => (it.ending, it.nodes.size))
-      == if second == 600 { [(:too_old, 601)] } else { [] }
+    expect output.kept.map(it => (it.reasons, it.ending, it.nodes.size))
+      == if second == 600 { [(unfinished, :too_old, 601)] } else { [] }
     expect output.late.map(node => node.span) == if second > 600 { [span] } else { [] }
   }
+}
+
+// Returns why each trace was kept, if these spans are pushed and then a minute passes.
+fn verdicts(spans: List<Span>, settings: Settings) -> List<Reasons> {
+  var assembler = Assembler.new(settings)
+  kept = assembler.push(spans, at_second(0)).kept + assembler.push([], at_second(60)).kept
+  expect assembler.stats().waiting_traces == 0
+  kept.map(it => it.reasons)
+}
+
+const orphan = nth_call(0, 0, 5)
+const no_room = Settings { ..strict, max_trace_bytes: 0 }
+const no_time = Settings { ..strict, max_age: 0s }
+
+test "a span whose parent never comes is dropped if it goes quiet, is forced out or is flushed" {
+  expect verdicts([orphan], each(strict, Settings { ..strict, max_bytes: 0 })) == []
+
+  var assembler = Assembler.new(strict)
+  expect assembler.push([orphan], at_second(0)).kept + assembler.flush() == []
+}
+
+test "it's unfinished if it's too large or too old, however short memory is" {
+  settings = Settings { ..each(no_room, no_time), max_bytes: each(0, strict.max_bytes) }
+  expect verdicts([orphan], settings) == [unfinished]
+  expect verdicts([failed(orphan)], settings) == [Reasons { ..unfinished, is_failed: true }]
+}
+
+test "a trace isn't unfinished once any span names no parent, even if it isn't whole" {
+  root = Span { ..orphan, id: 9, parent_id: none }
+  spans: List<Span> = each([root], [root, orphan])
+  expect verdicts(spans, each(strict, no_room, no_time)) == []
+}
+
+test "a cycle has no root, so it's unfinished though it's whole" {
+  expect verdicts([orphan, call(1, orphan.id)], each(no_room, no_time)) == [unfinished]
 }

@@ -92,11 +92,12 @@ func traceFromC(trace *C.tracer_Trace) Trace {
 	return Trace{
 		ID: traceIDFromC(trace.id),
 		Reasons: Reasons{
-			IsFailed:  bool(trace.reasons.is_failed),
-			IsSlow:    bool(trace.reasons.is_slow),
-			IsUnusual: bool(trace.reasons.is_unusual),
-			IsSampled: bool(trace.reasons.is_sampled),
-			IsOutlier: bool(trace.reasons.is_outlier),
+			IsFailed:     bool(trace.reasons.is_failed),
+			IsSlow:       bool(trace.reasons.is_slow),
+			IsUnusual:    bool(trace.reasons.is_unusual),
+			IsSampled:    bool(trace.reasons.is_sampled),
+			IsOutlier:    bool(trace.reasons.is_outlier),
+			IsUnfinished: bool(trace.reasons.is_unfinished),
 		},
 		Usual:        usualFromC(&trace.usual),
 		Ending:       endings[trace.ending],

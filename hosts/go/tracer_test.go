@@ -88,6 +88,7 @@ func TestEachLimitGivesItsEnding(t *testing.T) {
 		output := must(assembler.Push([]Span{{ID: 2, ParentID: 1, IsError: true}}, noon))
 		kept := append(output.Kept, must(assembler.Flush())...)
 		expect(t, []any{len(kept), kept[0].Ending, kept[0].IsWhole}, []any{1, ending, false})
+		expect(t, kept[0].Reasons, Reasons{IsFailed: true, IsUnfinished: ending == TooOld || ending == TooLarge})
 	}
 }
 

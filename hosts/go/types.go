@@ -34,8 +34,9 @@ type Segment struct {
 	Start, End int64
 }
 
-// Reasons has every reason for which a trace was kept.
-type Reasons struct{ IsFailed, IsSlow, IsUnusual, IsSampled, IsOutlier bool }
+// Reasons has every reason for which a trace was kept. IsUnfinished means that it grew too large or
+// too old to wait for before its root came.
+type Reasons struct{ IsFailed, IsSlow, IsUnusual, IsSampled, IsOutlier, IsUnfinished bool }
 
 // Usual is what an operation's learned times say of it. A request is an outlier if it exceeds Limit
 // by more than OutlierMargin.

@@ -67,6 +67,16 @@ func TestAJudgedTraceIsPrintedWithItsMedianAndLimit(t *testing.T) {
 	}
 }
 
+func TestUnfinishedIsPrintedAfterTheOtherReasons(t *testing.T) {
+	settings := tracer.DefaultSettings()
+	settings.MaxTraceBytes, settings.SamplePerMillion = 0, 1_000_000
+	var out strings.Builder
+	err := collect(context.Background(), settings, strings.NewReader(line(1, 2, 1, "db", true)), &out)
+	if err != nil || !strings.Contains(out.String(), " (too_large): failed sampled unfinished, incomplete\n") {
+		t.Errorf("got %v and:\n%s", err, &out)
+	}
+}
+
 func TestABadLineIsReportedAndSkipped(t *testing.T) {
 	var logged strings.Builder
 	log.SetOutput(&logged)

@@ -29,10 +29,10 @@ func store(out io.Writer, output tracer.Output) error {
 
 func printTrace(page io.Writer, trace tracer.Trace) {
 	reasons := trace.Reasons
-	fmt.Fprintf(page, "trace %x (%s):%s%s%s%s%s%s%s\n", trace.ID, trace.Ending,
+	fmt.Fprintf(page, "trace %x (%s):%s%s%s%s%s%s%s%s\n", trace.ID, trace.Ending,
 		when(reasons.IsFailed, " failed"), when(reasons.IsSlow, " slow"), when(reasons.IsUnusual, " unusual"),
 		when(reasons.IsSampled, " sampled"), when(reasons.IsOutlier, " outlier"),
-		when(!trace.IsWhole, ", incomplete"), describeUsual(trace.Usual))
+		when(reasons.IsUnfinished, " unfinished"), when(!trace.IsWhole, ", incomplete"), describeUsual(trace.Usual))
 
 	critical := map[*tracer.Node]time.Duration{}
 	for _, segment := range trace.CriticalPath {
