@@ -131,6 +131,47 @@ test "a piece's calls still correct the request's hosts, where its own calls all
   expect moves(spans) == ["bank 410-590", "mail 500-600", "mail 710-790"]
 }
 
+test "calls in a row stay in a row when only their caller's clock is wrong" {
+  var spans: List<Span> = [timed(1, 0, "web", 3000, 4000)], expected = List<Text>()
+  for n in 0..10 {
+    spans.push(timed(u64(n + 2), 1, "s{n}", 100 * n + 5, 100 * n + 95))
+    expected.push("s{n} {100 * n + 3005}-{100 * n + 3095}")
+  }
+
+  expect moves(spans) == expected
+
+  trace = assembled(spans)
+  var charged = List.filled(spans.size, 0)
+  for it in trace.critical_path {
+    charged[Int(trace.nodes[it.node].span.id) - 1] += (it.end - it.start) / ms
+  }
+
+  expect charged == [100] + List.filled(10, 90)
+}
+
+test "calls keep their order below a wrong clock that fits in its own caller" {
+  spans = [
+    web,
+    timed(2, 1, "api", 410, 900),
+    timed(3, 2, "auth", 200, 290),
+    timed(4, 2, "db", 300, 390),
+  ]
+
+  expect moves(spans) == ["auth 560-650", "db 660-750"]
+}
+
+const cache = timed(2, 1, "cache", 300, 400)
+
+test "clocks that only just miss move together, by twice the larger miss" {
+  spans = [web, cache, timed(3, 1, "auth", -10, 90), timed(4, 1, "db", -5, 195)]
+  expect moves(spans) == ["auth 10-110", "db 15-215"]
+}
+
+test "clocks that no one shift fits are each placed by themselves" {
+  spans = [web, cache, timed(3, 1, "auth", 3100, 3200), timed(4, 1, "db", -2700, -2500)]
+  expect moves(spans) == ["auth 450-550", "db 400-600"]
+}
+
 test "a request that reaches its own slow limit is kept, though a call seems to start before it" {
   var assembler = Assembler.new(Settings {
     slow_limits: [SlowLimit { service: "web", operation: "checkout", slow_after: 100ms }],
