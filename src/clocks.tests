@@ -162,6 +162,61 @@ test "however many clocks are plainly wrong, the right ones are left alone" (
   }
 }
 
+fn skewed(span: Span, host: Int, skew: Int) -> Span {
+  Span { ..span, host: "{host}", start: span.start + skew, end: span.end + skew }
+}
+
+fn shifts_of(spans: List<Span>) -> List<Int> {
+  times = corrected(spans)
+  List.filled_by(spans.size, at => times[at].0 - spans[at].start)
+}
+
+test "if only the root's clock is plainly wrong, all else keeps its order and spacing" (
+  calls: List<Call>,
+  seed: u64,
+) {
+  var rng = random.new(seed), spans = request(calls.map(it => Call { ..it, is_async: false }))
+  for edit span in spans { span.host = "{1 + rng.below(8)}" }
+  spans[0] = skewed(spans[0], 0, each(100_000, -100_000))
+  expect Set.of(shifts_of(spans)[1..]).size <= 1
+}
+
+// Returns whether every call of a `request` fits, if the spans that moved get this shift instead.
+fn all_fit(spans: [Span], shifts: [Int], shift: Int) -> Bool {
+  for at, span in spans {
+    above = Int(span.parent_id else continue) - 1
+    gain = (if shifts[at] == 0 { 0 } else { shift }) - if shifts[above] == 0 { 0 } else { shift }
+    if span.start + gain < spans[above].start { return false }
+    if not span.is_async and span.end + gain > spans[above].end { return false }
+  }
+
+  true
+}
+
+test "whatever the skews, the clocks that move share a shift if one fits them all" (
+  calls: List<Call>,
+  seed: u64,
+) {
+  // Hosts often agree, or nearly do. No call can miss or have room to spare by as much as `far`.
+  var rng = random.new(seed), spans = request(calls.first_items(12))
+  (kinds, far) = ([0, 0, 30, 400, -2500], 9000)
+  skews = List.filled_by(6, _ => kinds[rng.below(kinds.size)])
+  for edit span in spans {
+    host = rng.below(skews.size)
+    span = skewed(span, host, skews[host])
+  }
+
+  shifts = shifts_of(spans)
+  fitting = List.filled_by(2 * far + 1, n => n - far).filter(it => all_fit(spans, shifts, it))
+  smallest = fitting.min_by(it => it.abs()) else return
+
+  // Async work fits however late it is, so there may be no middle.
+  (low, high) = (fitting[0], fitting[fitting.size - 1])
+  middle = if high == far { smallest } else { (low + high) / 2 }
+  expected = if middle.abs() <= 2 * smallest.abs() { middle } else { 2 * smallest }
+  expect shifts.all(shift => shift == 0 or shift == expected)
+}
+
 test "a call that rounding made longer than its caller still lines up with it" {
   spans: List<Span> = [in_ms(call(1, 0, 1000, 2000)), in_ms(call(2, 1, 4000, 5001, "bank"))]
   expect (corrected(spans)[1].0 - 1000 * ms).abs() <= ms
