@@ -22,6 +22,7 @@
 16. A trace that isn't routine is decided by the same rules, whatever RoutineOperations has.
 17. Slow storage may delay a failed request that was sent in time, but the collector doesn't lose it for that.
 18. A request that's too large or too old to wait for is never dropped for that before its root comes.
+19. Clocks that have to move keep their calls' order and spacing, if one shift would fit them all.
 
 ## Other rules
 - An error that arrives after its trace was dropped is dropped too, like any late span, and counted.
@@ -34,7 +35,8 @@
 - The first root is the longest span that names no parent, or else the longest piece. The critical path, the slow limit and the reference clock are all that root's, even if it's async.
 - A trace that was cut short while it lacked a parent isn't judged or counted by shape. After a start, the first few traces of every shape are unusual.
 - Skew is worked out for each trace by itself. All of a host's spans move together, and no clock moves if every call already fits in its caller.
-- Clocks are taken from the first root down, and then from the other pieces that make calls. Each stays still if moving others can make every call fit. The rest then go toward the middle of where they fit, but by at most twice their miss.
+- Clocks are taken from the first root down, and then from the other pieces that make calls. Each stays still if moving others can make every call fit. If one shift for all the rest makes every call fit, the pieces' calls included, they all get it. Otherwise each gets its own.
+- A shift goes toward the middle of where it fits, but is at most twice the smallest that fits. If only async calls bound it, there's no middle, and it's the smallest.
 - Async work only has to start after its parent starts. A call that's longer than its caller, or that succeeded under a caller that failed, only has to start inside it.
 - So does a failed call that, by the times as pushed, starts inside its failed caller (either end included) and ends after it. Other calls may still move its host.
 - Times may be rounded. If the calls can't all fit exactly, each may stick out by 1 ms, or by the longest span's duration if that's less. Under a caller that succeeded, a call has to exceed it by more than twice that to count as longer.

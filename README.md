@@ -160,6 +160,7 @@ Sizes are estimates of the worst case: 1,280 bytes a trace, 600 a span, and its 
 
 ## Clocks
 Each host's clock is shifted so that its calls fit inside their callers. NOTES.md has the rules, and these are their limits:
+- **Without a span on the caller's host around each call, where a call goes is a guess, and calls may still be reordered.** The clocks that have to move all get one shift, if one makes every call in the trace fit, and that keeps their calls' order and spacing. Otherwise each is placed by itself. And a clock whose calls already fit stays still even if it's wrong, so a call that moves may pass one that stays.
 - **A timeout isn't taken for skew.** A failed call that starts inside its failed caller may end after it. The price is that a clock that's a little ahead may go uncorrected, if only such calls show it.
 - **If calls contradict each other, the trace's clocks get a best guess.** No call is set aside as the wrong one, so some may stick out, a right clock may move, and a wrong one may stay. **So set Host on every span.** Replicas that share only a service's name are taken for one clock, and usually contradict each other.
 - **The request's own tree comes first.** A span that lacks its parent and calls nothing changes no other span's correction, provided the first root is another span and lasts at least 1 ms. A larger piece's calls count, but never so that fewer of a host's calls in the request's own tree fit.
@@ -227,7 +228,7 @@ Only the spans that arrived before a trace's decision count toward it. So an err
 - That whole runs give the other traces exactly as an assembler with no RoutineOperations would, if it were never sent the routine ones. That's with ample memory for waiting or none, since routine traces do count toward MaxBytes and MaxDecisionBytes.
 - Which trees have the same shape. A shape is a 64-bit hash, and the proofs hold for any hash.
 - That a span is a root only if its parent is missing or a cycle was cut there, which of two equally long roots is first, and the order of children.
-- Estimating skew. The proofs hold for any shifts, so a wrong estimate can give a wrong critical path. Requests with known skews test that calls end up inside their callers, to within 1 ms if times were rounded, and that right clocks stay still beside plainly wrong ones, and when calls run on after their callers fail. Others test that stray spans and pieces don't undo a correction.
+- Estimating skew. The proofs hold for any shifts, so a wrong estimate can give a wrong critical path. Requests with known skews test that calls end up inside their callers, to within 1 ms if times were rounded, and that right clocks stay still beside plainly wrong ones, and when calls run on after their callers fail. Others test that stray spans and pieces don't undo a correction, and that the clocks that move share a shift. One step is proved: given which clocks move and how far apart the calls need them, a shift that suits them all is found exactly if there is one (src/fit.stet).
 - That the order of arrival doesn't change a trace that has the same spans.
 - A kept trace's Ending and IsWhole. Those and whole critical paths are compared with a plain model.
 - The order in which one flush decides its traces, which is the order in which they teach. Learning is also compared with a plain model, across restarts.

@@ -2,7 +2,7 @@
 //
 // All the spans of one clock move together, so their order and spacing stay as they were measured.
 
-import ./fit { Gap, Range, fit }
+import ./fit { Gap, Range, fit, shared_shift }
 import ./span { Span, UnixNanos }
 import ./tree { Tree, walk_down }
 
@@ -37,15 +37,20 @@ pub fn Shifts.of(spans: [Span], tree: Tree) -> Shifts {
   slack = min(spans.map(span => span.duration()).max() else 0, max_rounding_nanos)
   own_gaps = find_gaps(own, spans, tree, clock_of, slack)
   gaps = own_gaps + find_gaps(pieces, spans, tree, clock_of, slack)
+  all = Evidence { gaps, clock_count: names.size }
   shifts = solve(
-    Evidence { gaps, clock_count: names.size },
+    all,
     Evidence { gaps: own_gaps, clock_count: own.map(at => clock_of[at] + 1).max() else 0 },
     slack,
   )
 
+  // The clocks that move may well agree with each other, and one shift keeps their calls in order.
+  shared = all.shared_shift(shifts, slack)
+
   var by_clock = Map<Text, i128>()
   for name, clock in names {
-    if shifts[clock] != 0 { by_clock[name] = shifts[clock] }
+    shift = if shifts[clock] == 0 { 0 } else { shared else shifts[clock] }
+    if shift != 0 { by_clock[name] = shift }
   }
 
   Shifts { by_clock }
@@ -128,8 +133,19 @@ fn solve(all: Evidence, own: Evidence, slack: i128) -> List<i128> {
 
 // Makes the calls fit exactly if they can, or else to within the slack.
 fn Evidence.fit(self, slack: i128) -> List<i128>? {
-  fit(@gaps, @clock_count)
-    else fit(@gaps.map(gap => Gap { ..gap, nanos: gap.nanos - slack }), @clock_count)
+  fit(@gaps, @clock_count) else fit(@loosened(slack), @clock_count)
+}
+
+// Returns one shift for all the clocks that `shifts` moves, if that makes every call fit. No call
+// may stick out by the slack if they all fit exactly as they are.
+fn Evidence.shared_shift(self, shifts: [i128], slack: i128) -> i128? {
+  if shared_shift(@gaps, shifts) is some(shift) { return shift }
+  if @misfits(shifts, 0).all(count => count == 0) { return none }
+  shared_shift(@loosened(slack), shifts)
+}
+
+fn Evidence.loosened(self, slack: i128) -> List<Gap> {
+  @gaps.map(gap => Gap { ..gap, nanos: gap.nanos - slack })
 }
 
 // Returns how many of each clock's calls, in or out, would stick out by more than the slack.

@@ -181,6 +181,16 @@ test "if only the root's clock is plainly wrong, all else keeps its order and sp
   expect Set.of(shifts_of(spans)[1..]).size <= 1
 }
 
+test "clocks share a shift even if there are too many to place one by one" {
+  set_time_limit(120s)
+
+  // Each calls the next just after it starts, so placing one narrows all those below it.
+  var spans =
+    List.filled_by(5000, n => skewed(call(u64(n + 1), u64(n), 1 + n, 50_000 - 3 * n), n, 0))
+  spans[0] = skewed(spans[0], 0, 100_000)
+  expect Set.of(shifts_of(spans)[1..]) == Set.of([100_001])
+}
+
 // Returns whether every call of a `request` fits, if the spans that moved get this shift instead.
 fn all_fit(spans: [Span], shifts: [Int], shift: Int) -> Bool {
   for at, span in spans {

@@ -38,6 +38,38 @@ pub fn fit(gaps: [Gap], clock_count: Size) -> List<i128>? {
   placing.ranges.map(range => range.best())
 }
 
+// Returns the best shift that makes every gap hold, if all the clocks that `shifts` moves get it.
+pub fn shared_shift(gaps: [Gap], shifts: [i128]) -> i128? {
+  claim if result is some(shift) { suits(shift, gaps, shifts) }
+  claim every shift: i128 {
+    if suits(shift, gaps, shifts) { result is not none }
+  }
+
+  var range = Range {}
+  for at, gap in gaps {
+    invariant every shift: i128 { suits(shift, gaps[..at], shifts) == range.has(shift) }
+
+    match (shifts[gap.earlier] != 0, shifts[gap.later] != 0) {
+      (false, true) => range.low = max(range.low else gap.nanos, gap.nanos)
+      (true, false) => range.high = min(range.high else -gap.nanos, -gap.nanos)
+      else => if gap.nanos > 0 { return none }
+    }
+  }
+
+  if range.is_empty() { none } else { range.best() }
+}
+
+spec fn Range.has(self, shift: Int) -> Bool { (@low else shift) <= shift <= (@high else shift) }
+
+// Every gap holds if the clocks that `shifts` moves get this shift instead.
+spec fn suits(shift: Int, gaps: [Gap], shifts: [i128]) -> Bool {
+  every gap in gaps {
+    earlier = if shifts.get(gap.earlier) == 0 { 0 } else { shift }
+    later = if shifts.get(gap.later) == 0 { 0 } else { shift }
+    earlier + gap.nanos <= later
+  }
+}
+
 // Each range has exactly the shifts that the clocks placed so far leave room for, through any
 // chain of calls. So no choice has to be taken back.
 type Placing { ranges: List<Range>, gaps_of: List<List<Gap>>, steps: Int = 0 }

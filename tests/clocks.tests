@@ -172,6 +172,27 @@ test "clocks that no one shift fits are each placed by themselves" {
   expect moves(spans) == ["auth 450-550", "db 400-600"]
 }
 
+test "a shared shift is only allowed for rounding if the calls can't all fit exactly" {
+  ahead = timed(1, 0, "web", 3000, 4000)
+  in_a_row: List<Span> = [ahead, timed(2, 1, "auth", 0, 400), timed(3, 1, "db", 402, 1002)]
+  expect moves(in_a_row) == ["auth 3300-3700", "db 3200-3800"]
+
+  // These two spans of db's are further apart than web is long.
+  rounded = in_a_row + [timed(4, 1, "db", 0, 2)]
+  expect moves(rounded) == ["auth 2999-3399", "db 3401-4001", "db 2999-3001"]
+}
+
+test "async calls that move together start as early as they all may" {
+  jobs = [timed(2, 1, "mail", -300, -200), timed(3, 1, "audit", -100, 0)]
+  expect moves([web] + jobs.map(it => Span { ..it, is_async: true }))
+    == ["mail 0-100", "audit 200-300"]
+}
+
+test "no shift is shared while other calls contradict each other" {
+  spans = contradictory + [timed(8, 1, "mail", 3700, 3800)]
+  expect moves(spans) == ["bank 410-590", "mail 450-550"]
+}
+
 test "a request that reaches its own slow limit is kept, though a call seems to start before it" {
   var assembler = Assembler.new(Settings {
     slow_limits: [SlowLimit { service: "web", operation: "checkout", slow_after: 100ms }],
