@@ -74,6 +74,25 @@ test "a check that reaches its slow limit is kept with its late spans, and teach
   expect assembler.dropped() == (1, 1) and assembler.list_learned() == []
 }
 
+test "a slow limit with an empty service covers each service that has none of its own" {
+  anywhere = RoutineOperation { ..health, service: "" }
+  entries: List<RoutineOperation> = each([anywhere], [])
+  var assembler = Assembler.new(Settings {
+    routine_operations: entries,
+    slow_limits: [
+      SlowLimit { service: "", operation: "GET /health", slow_after: 100ms },
+      SlowLimit { service: "cart", operation: "GET /health", slow_after: 300ms },
+    ],
+    unusual_below: 0,
+    sample_per_million: 0,
+  })
+
+  expect assembler.send_each([check(99), check(100)]) == [none, slow]
+  expect assembler.send_each([299, 300].map(time => Span { ..check(time), service: "cart" }))
+    == [none, slow]
+  expect assembler.list_learned() == []
+}
+
 test "a check waits like any trace, so a slow call that comes in time saves it" {
   var assembler = Assembler.new(with_entry)
   expect assembler.push([check()], at_second(0)).kept == []
