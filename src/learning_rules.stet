@@ -59,9 +59,8 @@ spec fn is_exempt(root: Span, settings: Settings) -> Bool {
 
 spec fn is_never_learned(name: Name, settings: Settings) -> Bool {
   if matches_an_entry(name.service, name.operation, settings) { return true }
-  settings.learn_window == 0 or any own in settings.slow_limits {
-    own.service == name.service and own.operation == name.operation
-  }
+  settings.learn_window == 0
+    or any own in settings.slow_limits { own.covers(name.service, name.operation) }
 }
 
 spec fn name_of(root: Span) -> Name { Name { service: root.service, operation: root.operation } }

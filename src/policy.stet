@@ -56,6 +56,10 @@ fn nanos(duration: Duration) -> i128 { i128(duration.micros()) * 1000 }
 fn slow_limit(root: Span, settings: Settings) -> Duration {
   claim result == limit_for(root, settings)
 
+  // A limit that was set for a request only gives way to another that was.
+  spec covering = settings.slow_limits.filter(it => it.covers(root.service, root.operation))
+  claim covering.is_empty() or any it in covering { it.slow_after == result }
+
   own = settings.slow_limits.first_where(
     it => it.service == root.service and it.operation == root.operation
   )
@@ -112,10 +116,12 @@ spec fn lasts(span: Span, limit: Duration) -> Bool {
   span.end - span.start >= limit.micros() * 1000
 }
 
-// The first limit that names the root's operation, or else the general one.
+// The first limit that names the root's service and operation, or else the first that covers it, or
+// else the general one.
 spec fn limit_for(root: Span, settings: Settings) -> Duration {
   limits = settings.slow_limits
-  match limits.find_where(it => it.service == root.service and it.operation == root.operation) {
+  named = limits.find_where(it => it.service == root.service and it.operation == root.operation)
+  match named else limits.find_where(it => it.covers(root.service, root.operation)) {
     some(at) => limits[at].slow_after
     none => settings.slow_after
   }

@@ -7,6 +7,11 @@ pub type PerMille = Int where 0 <= it <= 1000, "a share must be from 0 to 1,000"
 // Replaces `slow_after` for the requests that begin with one operation.
 pub data SlowLimit { service: Text, operation: Text, slow_after: Wait }
 
+// The entry applies to this operation, though another may win.
+pub spec fn SlowLimit.covers(self, service: Str, operation: Str) -> Bool {
+  (@service == service or @service == "") and @operation == operation
+}
+
 // An operation such as a health check. An empty service matches every service.
 pub data RoutineOperation { service: Text, operation: Text }
 

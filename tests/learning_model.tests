@@ -28,12 +28,14 @@ data Tuning {
   // The memory, as so many operations with so many times each.
   room: (Few, Few)?,
   has_slow_limit: Bool,
+  is_limit_for_any_service: Bool,
   has_routine_operation: Bool,
   lets_traces_wait: Bool,
 }
 
 fn settings_of(it: Tuning) -> Settings {
-  own = SlowLimit { service: "web", operation: "put", slow_after: 1s }
+  service = if it.is_limit_for_any_service { "" } else { "web" }
+  own = SlowLimit { service, operation: "put", slow_after: 1s }
   routine = RoutineOperation { service: "", operation: "bget" }
   Settings {
     max_bytes: if it.lets_traces_wait { 1 << 40 } else { 0 },

@@ -165,15 +165,29 @@ test "a trace is kept exactly if a span reaches its first root's own limit" (
   sent: List<Timed>,
   limits: [Few; 4],
   has_memory: Bool,
+  empty_service_at: Few?,
 ) {
-  var assembler = Assembler.new(Settings {
-    max_bytes: if has_memory { 1 << 40 } else { 0 },
-    slow_after: Int(limits[0]) * 1us,
-    slow_limits: [Service.cart, :stock, :bank].map(it => SlowLimit {
+  var slow_after = Int(limits[0]) * 1us, slow_limits = List<SlowLimit>()
+  for it in [Service.cart, :stock, :bank] {
+    slow_limits.push(SlowLimit {
       service: it.name,
       operation: "get",
       slow_after: Int(limits[Int(it)]) * 1us,
-    }),
+    })
+  }
+
+  // The api's limit may come from an entry for every service instead, wherever that's listed.
+  if empty_service_at is some(at) {
+    slow_limits.insert(Int(at), SlowLimit { service: "", operation: "get", slow_after })
+    slow_limits.insert(0, SlowLimit { service: "", operation: "put", slow_after: 0s })
+    slow_limits.push(SlowLimit { service: "", operation: "get", slow_after: 0s })
+    slow_after = 1h
+  }
+
+  var assembler = Assembler.new(Settings {
+    max_bytes: if has_memory { 1 << 40 } else { 0 },
+    slow_after,
+    slow_limits,
     unusual_below: 0,
     sample_per_million: 0,
   })
