@@ -47,7 +47,7 @@
 - Traces that one call decides are judged and teach one at a time, in the order in which they were due, and then by id. Operations are forgotten after each one, and not only when the call ends.
 - Being judged doesn't keep an operation from being forgotten. Only teaching does.
 - If a list names an operation twice, the later times follow the earlier ones. An entry with no times is ignored. A negative time gets the list refused even if it wouldn't have been learned.
-- In RoutineOperations, an empty operation matches only an operation with an empty name.
+- In RoutineOperations and SlowLimits, an empty operation matches only an operation with an empty name.
 - A trace is routine or not by the spans that came before its decision, whatever its root's times are, and even if it isn't whole. So a piece of a health check that's decided without its root isn't routine.
 - Durations in the settings, and the time of a push, count in whole microseconds.
 - Time that the small collector spends writing its output or its log doesn't count toward any trace's deadlines. Meanwhile it reads only some 500 spans ahead, and then makes its sender wait.

@@ -75,7 +75,7 @@ The small collector does this, in cmd/collector/clock.go.
 | MaxTraceBytes | 16 MiB | A trace that outgrows this is decided at once, so that it doesn't force out the others. |
 | MaxDecisionBytes | 64 MiB | The memory for decisions, which holds some 550,000. The oldest are forgotten first. |
 | SlowAfter | 1 s | A trace is slow if any of its spans took at least this long. |
-| SlowLimits | none | Other values of SlowAfter, by the root's service and operation. Those operations are never learned or judged. |
+| SlowLimits | none | Other values of SlowAfter, by the root's service and operation. An empty service matches every service, but an entry that names the service wins, wherever it is. Among equals, the first wins. Matching operations are never learned or judged. |
 | UnusualBelow, ShapeWindow | 3, 100,000 | A shape is unusual if fewer than 3 of the last 100,000 traces had it. |
 | SamplePerMillion | 10,000 | The share of trace ids that are in the sample. |
 | LearnWindow | 1,000 | How many of its latest times each operation remembers. 0 turns learning off. |

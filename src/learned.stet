@@ -164,9 +164,7 @@ fn Learned.teach(edit self, name: Name, time: Nanos, settings: Settings) {
 fn is_learnable(name: Name, settings: Settings) -> Bool {
   settings.learn_window > 0
     and not is_routine_operation(name.service, name.operation, settings)
-    and not settings.slow_limits.any(
-      it => it.service == name.service and it.operation == name.operation
-    )
+    and settings.own_slow_limit(name.service, name.operation) is none
 }
 
 fn Learned.remove(edit self, name: Name) -> Box<Operation>? {

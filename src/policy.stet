@@ -60,10 +60,7 @@ fn slow_limit(root: Span, settings: Settings) -> Duration {
   spec covering = settings.slow_limits.filter(it => it.covers(root.service, root.operation))
   claim covering.is_empty() or any it in covering { it.slow_after == result }
 
-  own = settings.slow_limits.first_where(
-    it => it.service == root.service and it.operation == root.operation
-  )
-  own?.slow_after else settings.slow_after
+  settings.own_slow_limit(root.service, root.operation) else settings.slow_after
 }
 
 // The id is hashed because some tracers count, or put the time in it. Changing the hash would make

@@ -4,7 +4,8 @@ pub type Wait = Duration where it >= 0s, "a wait can't be negative"
 pub type PerMillion = Int where 0 <= it <= 1_000_000, "a share must be from 0 to 1,000,000"
 pub type PerMille = Int where 0 <= it <= 1000, "a share must be from 0 to 1,000"
 
-// Replaces `slow_after` for the requests that begin with one operation.
+// Replaces `slow_after` for the requests that begin with one operation. An empty service matches
+// every service.
 pub data SlowLimit { service: Text, operation: Text, slow_after: Wait }
 
 // The entry applies to this operation, though another may win.
@@ -29,7 +30,7 @@ pub data Settings {
   max_decision_bytes: Size = 64 << 20,
   // A trace is slow if any of its spans took at least this long.
   slow_after: Wait = 1s,
-  // If two of these name the same operation, the first applies.
+  // One that names the root's service wins over one that doesn't. Among equals, the first wins.
   slow_limits: List<SlowLimit> = [],
   // A shape is unusual if fewer than `unusual_below` of the last `shape_window` traces had it.
   unusual_below: Size = 3,
@@ -49,4 +50,15 @@ pub data Settings {
   // A request that begins with one of these is kept only if it's failed or slow. Neither its shape
   // nor its time is learned.
   routine_operations: List<RoutineOperation> = [],
+}
+
+// Returns the limit that `slow_limits` gives an operation, if any.
+pub fn Settings.own_slow_limit(self, service: Str, operation: Str) -> Duration? {
+  first = try @slow_limits.first_where(
+    it => (it.service == service or it.service.is_empty()) and it.operation == operation
+  )
+
+  if first.service == service { return first.slow_after }
+  named = @slow_limits.first_where(it => it.service == service and it.operation == operation)
+  named?.slow_after else first.slow_after
 }

@@ -78,7 +78,8 @@ type Listing struct {
 	Usual              *Usual          // nil until the operation has enough times to be judged
 }
 
-// SlowLimit replaces SlowAfter for the requests that begin with one operation.
+// SlowLimit replaces SlowAfter for the requests that begin with one operation. An empty Service
+// matches every service, but an entry that names the service wins. Among equals, the first wins.
 type SlowLimit struct {
 	Service, Operation string
 	SlowAfter          time.Duration
