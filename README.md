@@ -19,7 +19,7 @@ That small collector reads spans as JSON lines, and prints what it would store. 
         at 300ms: mail send apology took 50ms
 
 ## Call it from Go
-In your own module, run `go mod edit -require tracer@v0.0.0 -replace tracer=PATH/hosts/go`, and import `tracer`.
+In your own module, run `go mod edit -require tracer@v0.0.0 -replace tracer=PATH/hosts/go`, and import `tracer`. `go mod vendor` copies the built library too, so run it again after each new build.
 
 ```go
 assembler, err := tracer.New(tracer.DefaultSettings())
@@ -233,6 +233,6 @@ Only the spans that arrived before a trace's decision count toward it. So an err
 - A kept trace's Ending and IsWhole. Those and whole critical paths are compared with a plain model.
 - The order in which one flush decides its traces, which is the order in which they teach. Learning is also compared with a plain model, across restarts.
 - The sample's size, and the stats.
-- The Go package and the collector, including the list's trip through JSON, several goroutines at once, traces of 100,000 spans, and that a stalled output or log loses no failed request.
+- The Go package and the collector, including the list's trip through JSON, several goroutines at once, traces of 100,000 spans, a vendored copy, and that a stalled output or log loses no failed request.
 
 It isn't proved that a call returns. Indexes and sums are checked at run time. If a bug failed one of those checks, or the library ran out of memory, the call would return an error and that Assembler's waiting traces would be lost.

@@ -7,7 +7,7 @@ package tracer
 import "C"
 
 import (
-	_ "embed"
+	"embed"
 	"errors"
 	"fmt"
 	"math"
@@ -17,10 +17,11 @@ import (
 	"unsafe"
 )
 
-// Go's cache doesn't look at an archive in LDFLAGS. Embedding it makes each new build count.
+// Neither Go's cache nor `go mod vendor` looks in a folder that isn't a package, unless it's
+// embedded. The linker leaves this unused copy out of the program.
 //
-//go:embed lib/libtracer.a
-var _ string
+//go:embed lib
+var _ embed.FS
 
 // ErrClosed is returned by an Assembler that has been closed.
 var ErrClosed = errors.New("tracer: the assembler is closed")
