@@ -1,7 +1,7 @@
 # Notes
 
 ## Open questions about the spec
-- **Should a routine trace that failed be kept?** The ticket says that a routine trace is dropped unless it's slow, and doesn't mention errors. But SPEC.md and rule 1 say that a trace with an error is always kept, so it's kept, as failed. The price is that a host whose checks fail every second stores every one. Dropping those would need an exception to rule 1.
+- **Should clocks share a shift that only nearly fits?** The ticket gives one shift if it makes every call fit, and otherwise leaves all as it was. So none is shared if it would need the allowance for rounding while separate shifts fit exactly, or if any calls in the trace contradict each other, even in a piece without a parent. Calls in a row can then still be stacked. Sharing there would keep their order, but let a call stick out by up to 1 ms, or need a rule for which calls to ignore.
 
 ## Rules that must always hold
 1. If a request failed, and the error arrived before its trace was decided, I get that trace, however short memory was.

@@ -87,6 +87,12 @@ The small collector does this, in cmd/collector/clock.go.
 
 A *shape* is the tree of services and operations, whatever the order of the calls. Repeats of a call count as 1, 2 to 9, 10 to 99, 100 to 999 or more. So keep ids out of operations' names, or every trace will be unusual.
 
+## How a failed request can still be lost
+- **An error that comes after its trace was dropped is dropped too,** and counted in LateErrorsDropped. That's so for an async job that fails more than QuietAfter after its request succeeded, and for a request that's silent for GiveUpAfter and then fails. So set GiveUpAfter above your longest timeout, and QuietAfter above your senders' delays and the jobs that you care about.
+- **Traces whose root's parent never comes can crowd out the rest.** They arise if a browser or a load balancer starts the trace and reports no span. Each waits for GiveUpAfter, and over MaxBytes the trace that's due soonest goes first, which protects requests that are about to time out. So whole traces are forced out before their errors come. Such traces also teach nothing, and are never outliers or routine.
+  - To notice it, watch for TracesForcedOut and LateErrorsDropped growing while WaitingBytes stays near MaxBytes. Kept traces then often end as Quiet without being whole, and their operations are missing from ListLearned.
+  - To avoid it, set ParentID to 0 on the span where a request enters your services, or have its parent reported. Failing that, lower GiveUpAfter, or give MaxBytes room for that long of such traffic, and for any backlog after a stall.
+
 ## Very large or long requests
 A root ends last, so MaxTraceBytes or MaxAge may cut a request short before anyone knows whether it will fail. If a trace's Ending is TooLarge or TooOld and every span names a parent, it's kept, with the reason IsUnfinished. The small collector prints that as `unfinished`. The rest of its spans come in Late, and so does the root.
 
@@ -161,10 +167,13 @@ Sizes are estimates of the worst case: 1,280 bytes a trace, 600 a span, and its 
 ## Clocks
 Each host's clock is shifted so that its calls fit inside their callers. NOTES.md has the rules, and these are their limits:
 - **Without a span on the caller's host around each call, where a call goes is a guess, and calls may still be reordered.** The clocks that have to move all get one shift, if one makes every call in the trace fit, and that keeps their calls' order and spacing. Otherwise each is placed by itself. And a clock whose calls already fit stays still even if it's wrong, so a call that moves may pass one that stays.
-- **A timeout isn't taken for skew.** A failed call that starts inside its failed caller may end after it. The price is that a clock that's a little ahead may go uncorrected, if only such calls show it.
+- **A timeout isn't taken for skew, if the caller fails.** A failed call that starts inside its failed caller may end after it. The price is that a clock that's a little ahead may go uncorrected, if only such calls show it.
+- **It is if the caller succeeds with a fallback.** If web 0–1000 gives up on db 900–1500 and succeeds, db is moved to 200–800 though its clock is right, and may leave the critical path.
+- **So is a call that only starts after its caller has failed.** If web 0–1000 fails while its call waits in db's queue, db 3000–3100 is moved to 500–600, which hides the wait.
 - **If calls contradict each other, the trace's clocks get a best guess.** No call is set aside as the wrong one, so some may stick out, a right clock may move, and a wrong one may stay. **So set Host on every span.** Replicas that share only a service's name are taken for one clock, and usually contradict each other.
 - **The request's own tree comes first.** A span that lacks its parent and calls nothing changes no other span's correction, provided the first root is another span and lasts at least 1 ms. A larger piece's calls count, but never so that fewer of a host's calls in the request's own tree fit.
-- **Where a call goes is a guess, if it's longer than its caller and its clock is far off.** It starts in the caller's middle, so the caller is charged for the first half.
+- **Where a call goes is a guess, if its clock is far off and it's longer than its caller, or succeeded under one that failed.** It starts in the caller's middle, so the caller is charged for the first half. It may then stick out though it could have fit: under a failed web 0–1000, db 3010–3990 goes to 500–1480.
+- **The two sides of a call are taken for two calls if they share an id,** as in Zipkin. A callee whose clock is far off is centered in the parent that they both name, and the critical path may count the call twice. So give the callee's side its own id, with the caller's side as its parent.
 - **A span whose start was never set is taken as written,** as starting in 1970. It's no evidence of skew, but it makes its trace slow and can take the critical path, which shows you the broken sender.
 
 ## The critical path

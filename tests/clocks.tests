@@ -59,6 +59,16 @@ test "a failed call that outlives a caller that succeeded is moved" {
   expect moves([web, failed(timed(2, 1, "db", 900, 1500))]) == ["db 200-800"]
 }
 
+test "a call that succeeded outside its failed caller starts in its middle, though it could fit" {
+  expect moves([failed(web), timed(2, 1, "db", 3000, 3100)]) == ["db 500-600"]
+  expect moves([failed(web), timed(2, 1, "db", 3010, 3990)]) == ["db 500-1480"]
+}
+
+test "the two sides of a call that share an id are placed and charged as two calls" {
+  spans = [web, timed(2, 1, "web", 100, 200), timed(2, 1, "db", 3110, 3190)]
+  expect path(spans) == "web 0-100, web 100-200, web 200-460, db 460-540, web 540-1000"
+}
+
 test "other calls may still move the host of a call that timed out" {
   spans = [
     failed(web),
