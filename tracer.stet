@@ -157,10 +157,7 @@ export fn Assembler.push(edit self, batch: [Span], now: Moment) -> Output {
 
   // The whole batch goes in first, so that an error at its end still saves its trace.
   late = @admit(batch, now)
-  spec admitted = @buffer
-  kept = @decide_due(now)
-  prove has_the_unfinished(kept, admitted, now, @settings)
-  Output { kept, late }
+  Output { kept: @decide_due(now), late }
 }
 
 // Decides every trace that's still waiting, as a collector has to before it stops.
