@@ -1,8 +1,5 @@
 # Notes
 
-## Open questions about the spec
-- **Should clocks share a shift that only nearly fits?** The ticket gives one shift if it makes every call fit, and otherwise leaves all as it was. So none is shared if it would need the allowance for rounding while separate shifts fit exactly, or if any calls in the trace contradict each other, even in a piece without a parent. Calls in a row can then still be stacked. Sharing there would keep their order, but let a call stick out by up to 1 ms, or need a rule for which calls to ignore.
-
 ## Rules that must always hold
 1. If a request failed, and the error arrived before its trace was decided, I get that trace, however short memory was.
 2. A span that comes late goes where the rest of its trace went.

@@ -167,6 +167,7 @@ Sizes are estimates of the worst case: 1,280 bytes a trace, 600 a span, and its 
 ## Clocks
 Each host's clock is shifted so that its calls fit inside their callers. NOTES.md has the rules, and these are their limits:
 - **Without a span on the caller's host around each call, where a call goes is a guess, and calls may still be reordered.** The clocks that have to move all get one shift, if one makes every call in the trace fit, and that keeps their calls' order and spacing. Otherwise each is placed by itself. And a clock whose calls already fit stays still even if it's wrong, so a call that moves may pass one that stays.
+- **No shift is shared if it would need the allowance for rounding while separate shifts fit exactly, or if any calls contradict each other,** even in a piece without a parent. Calls in a row can then still be stacked.
 - **A timeout isn't taken for skew, if the caller fails.** A failed call that starts inside its failed caller may end after it. The price is that a clock that's a little ahead may go uncorrected, if only such calls show it.
 - **It is if the caller succeeds with a fallback.** If web 0–1000 gives up on db 900–1500 and succeeds, db is moved to 200–800 though its clock is right, and may leave the critical path.
 - **So is a call that only starts after its caller has failed.** If web 0–1000 fails while its call waits in db's queue, db 3000–3100 is moved to 500–600, which hides the wait.
