@@ -1,9 +1,7 @@
 import ./src/samples {
-  Call, Service, Tangle, at_second, call, failed, in_trace, request, tangled, trace_id,
+  Call, Service, Tangle, at_second, call, failed, in_trace, request, strict, tangled, trace_id,
 }
-
-// With these, only a failed or slow trace is kept.
-const strict = Settings { unusual_below: 0, sample_per_million: 0 }
+import ./tests/helpers { assembled }
 
 fn Assembler.push_at(edit self, second: Int, batch: List<Span> = []) -> Output {
   @push(batch, at_second(second))
@@ -119,7 +117,7 @@ test "a request that calls the usual services the other way round is unusual" {
 
 type Window = Int where 0 <= it <= 6
 
-// The claims don't say that a dropped trace's shape is counted, or that a piece's isn't.
+// The claims leave open which traces are taken to have been cut short without a parent.
 test "each whole trace counts toward what's usual, whether or not it's kept" (
   sent: List<(Service, Bool)>,
   window: Window,
@@ -139,12 +137,6 @@ test "a trace that was forced out in pieces isn't called unusual" {
   var assembler = Assembler.new(Settings { sample_per_million: 0, max_bytes: 0 })
   output = assembler.push_at(0, [call(2, 1), in_trace(2, call(1, 0))])
   expect output.kept.map(trace => trace.id.low) == [2]
-}
-
-fn assembled(spans: List<Span>) -> List<Trace> {
-  var assembler = Assembler.new(Settings { sample_per_million: 1_000_000 })
-  _ = assembler.push_at(0, spans)
-  assembler.flush()
 }
 
 test "neither the order of arrival nor a retry changes a trace" (calls: List<Call>) {

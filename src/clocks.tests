@@ -1,7 +1,5 @@
 import random
-import ./samples { Call, Service, Tangle, call, failed, request, tangled }
-
-const ms = 1_000_000
+import ./samples { Call, Service, Tangle, call, failed, ms, request, tangled }
 
 fn in_ms(span: Span) -> Span { Span { ..span, start: span.start * ms, end: span.end * ms } }
 

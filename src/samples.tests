@@ -1,6 +1,22 @@
-// Spans for the other tests.
+// Spans, settings and reasons for the other tests.
 
+import ./policy { Reasons }
+import ./settings { Settings }
 import ./span { Span, TraceId }
+
+pub const ms = 1_000_000
+
+// With these, no trace is kept for its shape or for being in the sample.
+pub const strict = Settings { unusual_below: 0, sample_per_million: 0 }
+
+pub const no_reason = Reasons {
+  is_failed: false,
+  is_slow: false,
+  is_unusual: false,
+  is_sampled: false,
+  is_outlier: false,
+  is_unfinished: false,
+}
 
 // Returns a span of trace 1. A parent of 0 means that it has none.
 pub fn call(id: u64, parent: u64, start: Int = 0, end: Int = 0, service: Str = "api") -> Span {
@@ -14,6 +30,25 @@ pub fn call(id: u64, parent: u64, start: Int = 0, end: Int = 0, service: Str = "
     end,
   }
 }
+
+pub const origin = 1_800_000_000_000 * ms
+
+// Like `call`, but the times are in milliseconds after `origin`.
+pub fn timed(id: u64, parent: u64, service: Str, start: Int, end: Int) -> Span {
+  call(id, parent, origin + start * ms, origin + end * ms, service)
+}
+
+// Returns the root of a request to web that takes so many milliseconds.
+pub fn web_request(operation: Str, time: Int) -> Span {
+  Span { ..call(1, 0, ms, ms + time * ms, "web"), operation }
+}
+
+pub fn checkout(time: Int = 2) -> Span { web_request("checkout", time) }
+
+pub fn health_check(time: Int = 2) -> Span { web_request("GET /health", time) }
+
+// Returns a call that starts with a `web_request`, and takes so many milliseconds.
+pub fn db_call(parent: u64, time: Int = 1) -> Span { call(2, parent, ms, ms + time * ms, "db") }
 
 pub fn failed(span: Span) -> Span { Span { ..span, is_error: true } }
 

@@ -1,4 +1,4 @@
-import ./samples { call, trace_id }
+import ./samples { call, no_reason, trace_id }
 
 test "children and the critical path go by the corrected times" {
   // By its own clock, the bank ran before the request began.
@@ -12,15 +12,7 @@ test "children and the critical path go by the corrected times" {
 
   tree = Tree.of(spans)
   closed = Closed { id: trace_id(1), spans, ending: :quiet, is_whole: true }
-  reasons = Reasons {
-    is_failed: false,
-    is_slow: false,
-    is_unusual: true,
-    is_sampled: false,
-    is_outlier: false,
-    is_unfinished: false,
-  }
-
+  reasons = Reasons { ..no_reason, is_unusual: true }
   trace = Trace.assemble(closed, tree, Shifts.of(spans, tree), reasons, none)
 
   expect trace.nodes[2] == Node { span: spans[2], start: 1055, end: 1085 }

@@ -2,40 +2,19 @@
 // Times are in milliseconds from the request's start, and each service is its own host.
 
 import /src/policy { Reasons }
-import /src/samples { at_second, call, failed }
+import /src/samples { at_second, failed, ms, no_reason, timed }
 import /src/settings { Settings, SlowLimit }
 import /src/span { Span }
-import /src/trace { Trace }
 import /tracer { Assembler }
-
-const ms = 1_000_000
-const origin = 1_800_000_000_000 * ms
-
-fn timed(id: u64, parent: u64, service: Str, start: Int, end: Int) -> Span {
-  call(id, parent, origin + start * ms, origin + end * ms, service)
-}
-
-fn assembled(spans: List<Span>) -> Trace {
-  var assembler = Assembler.new(Settings { sample_per_million: 1_000_000 })
-  _ = assembler.push(spans, at_second(0))
-  assembler.flush()[0]
-}
-
-fn stretch(span: Span, start: Int, end: Int) -> Text {
-  expect start % ms == 0 and end % ms == 0
-  "{span.service} {(start - origin) / ms}-{(end - origin) / ms}"
-}
+import ./helpers { assembled, path_in, stretch }
 
 // Returns where the spans that were moved went, in order of their ids.
 fn moves(spans: List<Span>) -> List<Text> {
-  moved = assembled(spans).nodes.filter(node => node.start != node.span.start)
+  moved = assembled(spans)[0].nodes.filter(node => node.start != node.span.start)
   moved.sorted_by(node => node.span.id).map(node => stretch(node.span, node.start, node.end))
 }
 
-fn path(spans: List<Span>) -> Text {
-  trace = assembled(spans)
-  trace.critical_path.map(it => stretch(trace.nodes[it.node].span, it.start, it.end)).join(", ")
-}
+fn path(spans: List<Span>) -> Text { path_in(assembled(spans)[0]) }
 
 const web = timed(1, 0, "web", 0, 1000)
 
@@ -150,7 +129,7 @@ test "calls in a row stay in a row when only their caller's clock is wrong" {
 
   expect moves(spans) == expected
 
-  trace = assembled(spans)
+  trace = assembled(spans)[0]
   var charged = List.filled(spans.size, 0)
   for it in trace.critical_path {
     charged[Int(trace.nodes[it.node].span.id) - 1] += (it.end - it.start) / ms
@@ -214,15 +193,7 @@ test "a request that reaches its own slow limit is kept, though a call seems to 
   checkout = Span { ..timed(1, 0, "web", 0, took), operation: "checkout" }
   _ = assembler.push([checkout, timed(2, 1, "db", -2990, -2900)], at_second(0))
 
-  slow_alone = Reasons {
-    is_failed: false,
-    is_slow: true,
-    is_unusual: false,
-    is_sampled: false,
-    is_outlier: false,
-    is_unfinished: false,
-  }
-
+  slow_alone = Reasons { ..no_reason, is_slow: true }
   expect assembler.push([], at_second(5)).kept.map(trace => trace.reasons)
     == if took == 99 { [] } else { [slow_alone] }
   expect assembler.stats().waiting_traces == 0

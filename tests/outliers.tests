@@ -2,39 +2,16 @@
 
 import /src/learned { Listing, Name, NegativeTime }
 import /src/policy { Reasons }
-import /src/samples { at_second, call, failed, in_trace }
+import /src/samples { at_second, checkout, db_call, failed, in_trace, ms, no_reason, strict }
 import /src/settings { Settings, SlowLimit }
 import /src/span { Span }
 import /src/trace { Trace }
 import /src/window { Usual }
 import /tracer { Assembler }
+import ./helpers { start_trace }
 
-const ms = 1_000_000
-
-const small = Settings {
-  learn_window: 10,
-  learn_after: 5,
-  limit_per_mille: 800,
-  unusual_below: 0,
-  sample_per_million: 0,
-}
-
-const no_reason = Reasons {
-  is_failed: false,
-  is_slow: false,
-  is_unusual: false,
-  is_sampled: false,
-  is_outlier: false,
-  is_unfinished: false,
-}
-
+const small = Settings { ..strict, learn_window: 10, learn_after: 5, limit_per_mille: 800 }
 const outlier = Reasons { ..no_reason, is_outlier: true }
-
-fn checkout(time: Int) -> Span {
-  Span { ..call(1, 0, ms, ms + time * ms, "web"), operation: "checkout" }
-}
-
-fn db_call(parent: u64, time: Int) -> Span { call(2, parent, ms, ms + time * ms, "db") }
 
 fn usual(median: Int, limit: Int) -> Usual? { Usual { median: median * ms, limit: limit * ms } }
 
@@ -48,34 +25,28 @@ fn listing(times: List<Int>, by: Usual?, operation: Str = "checkout") -> Listing
 
 const saved: List<Listing> = [listing([30, 10, 50, 20, 40, 42], usual(30, 42))]
 
-// Pushes these spans as a new trace. Its id is the number of spans that came before it.
-fn Assembler.start(edit self, spans: List<Span>) -> List<Trace> {
-  id = u64(@stats().counts.spans_pushed)
-  @push(spans.map(span => in_trace(id, span)), at_second(0)).kept
-}
-
 fn verdicts(kept: List<Trace>) -> List<(Reasons, Usual?)> { kept.map(it => (it.reasons, it.usual)) }
 
-// Has one new trace decided.
-fn Assembler.send(edit self, spans: List<Span>) -> List<(Reasons, Usual?)> {
-  verdicts(@start(spans) + @flush())
+// Starts a new trace, and has a flush decide it.
+fn Assembler.flush_one(edit self, spans: List<Span>) -> List<(Reasons, Usual?)> {
+  verdicts(start_trace(edit self, spans) + @flush())
 }
 
 fn after_five(settings: Settings = small) -> Assembler {
   var assembler = Assembler.new(settings)
-  for time in [30, 10, 50, 20, 40] { expect assembler.send([checkout(time)]) == [] }
+  for time in [30, 10, 50, 20, 40] { expect assembler.flush_one([checkout(time)]) == [] }
   assembler
 }
 
 test "a request has to exceed the limit by more than the margin, to the nanosecond" {
   var assembler = after_five(), other = after_five()
-  expect assembler.send([checkout(41)]) == []
-  expect other.send([Span { ..checkout(41), start: ms - 1 }]) == [(outlier, usual(30, 40))]
+  expect assembler.flush_one([checkout(41)]) == []
+  expect other.flush_one([Span { ..checkout(41), start: ms - 1 }]) == [(outlier, usual(30, 40))]
 }
 
 test "an outlier is kept with its late spans, and then teaches its time" {
   var assembler = after_five()
-  expect assembler.send([checkout(42)]) == [(outlier, usual(30, 40))]
+  expect assembler.flush_one([checkout(42)]) == [(outlier, usual(30, 40))]
 
   late = in_trace(5, each(db_call(1, 7), checkout(42)))
   expect assembler.push([late], at_second(9)).late.map(node => node.span) == [late]
@@ -87,7 +58,7 @@ test "a lasting slowdown becomes usual, even if one flush decides it all" {
   is_one_flush = each(false, true)
   var assembler = after_five(), kept = List<Trace>()
   for sent in 1..=10 {
-    kept += assembler.start([checkout(200)])
+    kept += start_trace(edit assembler, [checkout(200)])
     if sent == 10 or not is_one_flush { kept += assembler.flush() }
   }
 
@@ -98,11 +69,12 @@ test "a lasting slowdown becomes usual, even if one flush decides it all" {
 
 test "failed and slow requests are judged, and the failed ones teach nothing" {
   var assembler = after_five()
-  expect assembler.send([failed(checkout(900))])
+  expect assembler.flush_one([failed(checkout(900))])
     == [(Reasons { ..outlier, is_failed: true }, usual(30, 40))]
-  expect assembler.send([checkout(5), failed(db_call(1, 2))])
+  expect assembler.flush_one([checkout(5), failed(db_call(1, 2))])
     == [(Reasons { ..no_reason, is_failed: true }, usual(30, 40))]
-  expect assembler.send([checkout(1500)]) == [(Reasons { ..outlier, is_slow: true }, usual(30, 40))]
+  expect assembler.flush_one([checkout(1500)])
+    == [(Reasons { ..outlier, is_slow: true }, usual(30, 40))]
   expect assembler.list_learned() == [listing([30, 10, 50, 20, 40, 1500], usual(30, 50))]
 }
 
@@ -113,19 +85,20 @@ test "only the time of a request's own root is judged and learned" {
     Span { ..checkout(500), start: 0, end: 500 * ms },
     checkout(-1),
   ] {
-    expect assembler.send([root]) == []
-    expect assembler.send([failed(root)]) == [(Reasons { ..no_reason, is_failed: true }, none)]
+    expect assembler.flush_one([root]) == []
+    expect assembler.flush_one([failed(root)]) == [(Reasons { ..no_reason, is_failed: true }, none)]
   }
 
-  expect assembler.send([Span { ..checkout(500), operation: "search" }]) == []
-  expect assembler.send([checkout(20), Span { ..db_call(1, 900), is_async: true }]) == []
+  expect assembler.flush_one([Span { ..checkout(500), operation: "search" }]) == []
+  expect assembler.flush_one([checkout(20), Span { ..db_call(1, 900), is_async: true }]) == []
   expect assembler.list_learned()
     == [listing([500], none, "search"), listing([30, 10, 50, 20, 40, 20], usual(20, 40))]
 }
 
 test "an outlier that memory forces out in pieces is kept, and teaches" {
   var assembler = after_five(Settings { ..small, max_bytes: 0 })
-  [trace] = assembler.start([checkout(100), db_call(9, 300)]) else panic("expected one trace")
+  [trace] =
+    start_trace(edit assembler, [checkout(100), db_call(9, 300)]) else panic("expected one trace")
   expect trace.reasons == outlier and not trace.is_whole and trace.ending == :memory_pressure
   expect assembler.list_learned() == [listing([30, 10, 50, 20, 40, 100], usual(30, 50))]
 }
@@ -133,8 +106,8 @@ test "an outlier that memory forces out in pieces is kept, and teaches" {
 test "an operation with a slow limit of its own is never learned or judged" {
   own = SlowLimit { service: "web", operation: "checkout", slow_after: 100ms }
   var assembler = after_five(Settings { ..small, slow_limits: [own] })
-  expect assembler.send([checkout(99)]) == []
-  expect assembler.send([checkout(100)]) == [(Reasons { ..no_reason, is_slow: true }, none)]
+  expect assembler.flush_one([checkout(99)]) == []
+  expect assembler.flush_one([checkout(100)]) == [(Reasons { ..no_reason, is_slow: true }, none)]
   expect assembler.list_learned() == []
 
   assembler.replace_learned(saved)
@@ -146,17 +119,17 @@ test "the longest time and the widest margin don't overflow" {
   var assembler = Assembler.new(Settings { ..small, learn_after: 1, outlier_margin })
   longest = Span { ..checkout(0), start: 1, end: Int.max_value() }
   (slow, time) = (Reasons { ..no_reason, is_slow: true }, Int.max_value() - 1)
-  expect assembler.send([longest]) == [(slow, none)]
-  expect assembler.send([longest]) == [(slow, Usual { median: time, limit: time })]
+  expect assembler.flush_one([longest]) == [(slow, none)]
+  expect assembler.flush_one([longest]) == [(slow, Usual { median: time, limit: time })]
 }
 
 test "a new assembler judges by the list that it's given" {
   var assembler = Assembler.new(small)
   assembler.replace_learned(saved)
   if each(false, true) {
-    expect assembler.send([checkout(43)]) == []
+    expect assembler.flush_one([checkout(43)]) == []
   } else {
-    expect assembler.send([checkout(44)]) == [(outlier, usual(30, 42))]
+    expect assembler.flush_one([checkout(44)]) == [(outlier, usual(30, 42))]
   }
 }
 
@@ -193,8 +166,8 @@ test "only a list's names and times are read, and it may name an operation twice
 
 test "replacing what's learned leaves waiting traces, decisions and shapes alone" {
   var assembler = Assembler.new(Settings { ..small, unusual_below: 1 })
-  expect assembler.send([checkout(44)]) == [(Reasons { ..no_reason, is_unusual: true }, none)]
-  expect assembler.start([checkout(44)]) == []
+  expect assembler.flush_one([checkout(44)]) == [(Reasons { ..no_reason, is_unusual: true }, none)]
+  expect start_trace(edit assembler, [checkout(44)]) == []
 
   assembler.replace_learned(saved)
   expect assembler.push([in_trace(0, db_call(1, 7))], at_second(0)).late.size == 1

@@ -2,49 +2,23 @@
 
 import /src/learned { Listing, Name }
 import /src/policy { Reasons }
-import /src/samples { at_second, call, failed, in_trace }
+import /src/samples { at_second, checkout, db_call, failed, health_check, in_trace, ms, no_reason }
 import /src/settings { RoutineOperation, Settings, SlowLimit }
 import /src/span { Span }
-import /src/trace { Trace }
 import /src/window { Usual }
 import /tracer { Assembler }
-
-const ms = 1_000_000
+import ./helpers { send }
 
 const health = RoutineOperation { service: "web", operation: "GET /health" }
 const with_entry = Settings { routine_operations: [health], sample_per_million: 0 }
 const without_entry = Settings { sample_per_million: 0 }
 
-const no_reason = Reasons {
-  is_failed: false,
-  is_slow: false,
-  is_unusual: false,
-  is_sampled: false,
-  is_outlier: false,
-  is_unfinished: false,
-}
-
 const slow = Reasons { ..no_reason, is_slow: true }
 const unusual = Reasons { ..no_reason, is_unusual: true }
 
-fn check(time: Int = 2) -> Span {
-  Span { ..call(1, 0, ms, ms + time * ms, "web"), operation: "GET /health" }
-}
-
-fn checkout(time: Int = 2) -> Span { Span { ..check(time), operation: "checkout" } }
-
-fn db_call(parent: u64, time: Int = 1) -> Span { call(2, parent, ms, ms + time * ms, "db") }
-
-// Pushes a new trace, and lets it go quiet. Its id is the number of spans that came before it.
-fn Assembler.send(edit self, spans: List<Span>) -> List<Trace> {
-  id = @stats().counts.spans_pushed
-  now = at_second(60 * id)
-  @push(spans.map(span => in_trace(u64(id), span)), now).kept + @push([], now + 60s).kept
-}
-
 // Sends each span as a request. Returns why each was kept, or none if it was dropped.
 fn Assembler.send_each(edit self, requests: List<Span>) -> List<Reasons?> {
-  requests.map(root => @send([root]).first()?.reasons)
+  requests.map(root => send(edit self, [root]).first()?.reasons)
 }
 
 // Returns how many traces were dropped, and how many of those were routine.
@@ -55,10 +29,10 @@ fn Assembler.dropped(self) -> (Int, Int) {
 
 test "checks are dropped and counted, and nothing is learned of them" {
   var assembler = Assembler.new(with_entry), other = Assembler.new(without_entry)
-  expect assembler.send_each(List.filled(5, check())) == [none, none, none, none, none]
+  expect assembler.send_each(List.filled(5, health_check())) == [none, none, none, none, none]
   expect assembler.dropped() == (5, 5) and assembler.list_learned() == []
 
-  expect other.send_each(List.filled(5, check())) == [unusual, unusual, unusual, none, none]
+  expect other.send_each(List.filled(5, health_check())) == [unusual, unusual, unusual, none, none]
   expect other.dropped() == (2, 0)
 }
 
@@ -66,8 +40,9 @@ test "a check that reaches its slow limit is kept with its late spans, and teach
   own = SlowLimit { service: "web", operation: "GET /health", slow_after: 100ms }
   (settings, limit) = each((with_entry, 1000), (Settings { ..with_entry, slow_limits: [own] }, 100))
   var assembler = Assembler.new(settings)
-  expect assembler.send([check(limit - 1)]) == []
-  expect assembler.send([check(limit)]).map(it => (it.reasons, it.usual)) == [(slow, none)]
+  expect send(edit assembler, [health_check(limit - 1)]) == []
+  expect send(edit assembler, [health_check(limit)]).map(it => (it.reasons, it.usual))
+    == [(slow, none)]
 
   late = in_trace(1, db_call(1))
   expect assembler.push([late], at_second(200)).late.map(node => node.span) == [late]
@@ -87,15 +62,15 @@ test "a slow limit with an empty service covers each service that has none of it
     sample_per_million: 0,
   })
 
-  expect assembler.send_each([check(99), check(100)]) == [none, slow]
-  expect assembler.send_each([299, 300].map(time => Span { ..check(time), service: "cart" }))
+  expect assembler.send_each([health_check(99), health_check(100)]) == [none, slow]
+  expect assembler.send_each([299, 300].map(time => Span { ..health_check(time), service: "cart" }))
     == [none, slow]
   expect assembler.list_learned() == []
 }
 
 test "a check waits like any trace, so a slow call that comes in time saves it" {
   var assembler = Assembler.new(with_entry)
-  expect assembler.push([check()], at_second(0)).kept == []
+  expect assembler.push([health_check()], at_second(0)).kept == []
   expect assembler.push([db_call(1, 1000)], at_second(4)).kept == []
   expect assembler.push([], at_second(8)).kept == []
   expect assembler.push([], at_second(9)).kept.map(it => (it.reasons, it.nodes.size)) == [(slow, 2)]
@@ -103,27 +78,29 @@ test "a check waits like any trace, so a slow call that comes in time saves it" 
 
 test "a check with an error is kept, however short memory is" {
   var assembler = Assembler.new(Settings { ..with_entry, max_bytes: each(0, 1 << 20) })
-  spans: List<Span> = each([failed(check()), db_call(1)], [check(), failed(db_call(1))])
-  expect assembler.send(spans).map(it => it.reasons) == [Reasons { ..no_reason, is_failed: true }]
+  spans: List<Span> =
+    each([failed(health_check()), db_call(1)], [health_check(), failed(db_call(1))])
+  expect send(edit assembler, spans).map(it => it.reasons)
+    == [Reasons { ..no_reason, is_failed: true }]
   expect assembler.dropped() == (0, 0)
 }
 
 test "being in the sample doesn't keep a check, but one that's kept is called sampled" {
   var assembler = Assembler.new(Settings { ..with_entry, sample_per_million: 1_000_000 })
-  expect assembler.send([check()]) == []
+  expect send(edit assembler, [health_check()]) == []
   expect assembler.push([in_trace(0, db_call(1))], at_second(60)).late == []
   expect assembler.stats().counts.late_spans_dropped == 1
 
-  expect assembler.send_each([check(1000), checkout()])
+  expect assembler.send_each([health_check(1000), checkout()])
     == [Reasons { ..slow, is_sampled: true }, Reasons { ..unusual, is_sampled: true }]
 }
 
 test "names match exactly, except that an empty service matches every service" {
   requests: List<Span> = [
-    Span { ..check(), service: "cart" },
-    Span { ..check(), operation: "GET /healthz" },
-    Span { ..check(), operation: "get /health" },
-    check(),
+    Span { ..health_check(), service: "cart" },
+    Span { ..health_check(), operation: "GET /healthz" },
+    Span { ..health_check(), operation: "get /health" },
+    health_check(),
   ]
 
   var assembler = Assembler.new(with_entry)
@@ -136,15 +113,15 @@ test "names match exactly, except that an empty service matches every service" {
 
 test "a matching span doesn't count unless it's the first root" {
   var assembler = Assembler.new(with_entry)
-  inner = Span { ..check(1), id: 2, parent_id: each(1, 9, none) }
-  expect assembler.send([inner, checkout()]).map(it => (it.reasons, it.nodes.size))
+  inner = Span { ..health_check(1), id: 2, parent_id: each(1, 9, none) }
+  expect send(edit assembler, [inner, checkout()]).map(it => (it.reasons, it.nodes.size))
     == [(unusual, 2)]
   expect assembler.dropped() == (0, 0)
 }
 
 test "a matching root doesn't count if it names a parent" {
   var assembler = Assembler.new(with_entry)
-  expect assembler.push([Span { ..check(), parent_id: 9 }], at_second(0)).kept == []
+  expect assembler.push([Span { ..health_check(), parent_id: 9 }], at_second(0)).kept == []
   expect assembler.push([], at_second(59)).kept == []
   expect assembler.push([], at_second(60)).kept.map(it => (it.reasons, it.is_whole))
     == [(unusual, false)]
@@ -153,8 +130,9 @@ test "a matching root doesn't count if it names a parent" {
 
 test "a check is routine whatever its times are, and beside a longer piece" {
   var assembler = Assembler.new(with_entry)
-  expect assembler.send_each([check(-1), Span { ..check(), start: 0 }]) == [none, none]
-  expect assembler.send([check(), db_call(9, 500)]) == []
+  expect assembler.send_each([health_check(-1), Span { ..health_check(), start: 0 }])
+    == [none, none]
+  expect send(edit assembler, [health_check(), db_call(9, 500)]) == []
   expect assembler.dropped() == (3, 3)
 }
 
@@ -166,18 +144,19 @@ const short_window = Settings { ..with_entry, shape_window: 3, unusual_below: 1 
 
 test "checks take no place among the recent shapes" {
   var assembler = Assembler.new(short_window)
-  expect assembler.send_each(between_checkouts(check()))
+  expect assembler.send_each(between_checkouts(health_check()))
     == [some(unusual)] + List.filled<Reasons?>(11, none)
   expect assembler.dropped() == (11, 10)
 
   var other = Assembler.new(Settings { ..short_window, routine_operations: [] })
-  expect other.send_each(between_checkouts(check()))
+  expect other.send_each(between_checkouts(health_check()))
     == [some(unusual), unusual] + List.filled<Reasons?>(9, none) + [unusual]
 }
 
 test "checks take no place among the recent shapes even if they're kept" {
   var assembler = Assembler.new(short_window)
-  verdicts = assembler.send_each(between_checkouts(each(check(1000), failed(check()))))
+  verdicts =
+    assembler.send_each(between_checkouts(each(health_check(1000), failed(health_check()))))
   expect verdicts[11] == none and assembler.dropped() == (1, 0)
 }
 
@@ -192,7 +171,7 @@ test "a check isn't learned from a list, or judged by it" {
   ])
 
   expect assembler.list_learned().map(it => it.name.operation) == ["checkout"]
-  expect assembler.send([check(500)]) == []
-  expect assembler.send([checkout(500)]).map(it => (it.reasons, it.usual))
+  expect send(edit assembler, [health_check(500)]) == []
+  expect send(edit assembler, [checkout(500)]).map(it => (it.reasons, it.usual))
     == [(Reasons { ..unusual, is_outlier: true }, Usual { median: 30 * ms, limit: 30 * ms })]
 }

@@ -1,7 +1,7 @@
 // Runs the assembler beside one that has no routine operations, and is never sent a routine trace.
 
 import /src/policy { Reasons, is_sampled }
-import /src/samples { at_second, call, in_trace }
+import /src/samples { at_second, call, in_trace, no_reason }
 import /src/settings { RoutineOperation, Settings }
 import /src/span { Span }
 import /tracer { Assembler }
@@ -66,12 +66,10 @@ test "a routine trace is kept only if it's failed or slow, and changes nothing f
     kept = assembler.push(spans, now).kept + assembler.push([], now + 60s).kept
     if is_routine(sent, entries) {
       reasons = Reasons {
+        ..no_reason,
         is_failed: sent.flaw == :fails_itself or sent.flaw == :has_failed_call,
         is_slow: sent.micros == slow_micros or sent.flaw == :has_slow_call,
-        is_unusual: false,
         is_sampled: is_sampled(spans[0].trace_id, settings.sample_per_million),
-        is_outlier: false,
-        is_unfinished: false,
       }
 
       if reasons.is_failed or reasons.is_slow {

@@ -2,23 +2,12 @@
 
 import /src/pending
 import /src/policy { Reasons }
-import /src/samples { at_second, call, failed }
+import /src/samples { at_second, call, failed, ms, no_reason, strict }
 import /src/settings { Settings }
 import /src/span { Span }
 import /tracer { Assembler }
 
-const ms = 1_000_000
-
-const strict = Settings { unusual_below: 0, sample_per_million: 0 }
-
-const unfinished = Reasons {
-  is_failed: false,
-  is_slow: false,
-  is_unusual: false,
-  is_sampled: false,
-  is_outlier: false,
-  is_unfinished: true,
-}
+const unfinished = Reasons { ..no_reason, is_unfinished: true }
 
 // Returns the nth call of the request whose root has the id 1.
 fn nth_call(n: Int, start: Int, time: Int) -> Span {
