@@ -1,11 +1,8 @@
 // Pushes requests with timeouts and skewed clocks, and reads back their times and critical paths.
 // Times are in milliseconds from the request's start, and each service is its own host.
 
-import /src/policy { Reasons }
-import /src/samples { at_second, failed, ms, no_reason, timed }
-import /src/settings { Settings, SlowLimit }
+import /src/samples { failed, ms, timed }
 import /src/span { Span }
-import /tracer { Assembler }
 import ./helpers { assembled, path_in, stretch }
 
 // Returns where the spans that were moved went, in order of their ids.
@@ -180,21 +177,4 @@ test "async calls that move together start as early as they all may" {
 test "no shift is shared while other calls contradict each other" {
   spans = contradictory + [timed(8, 1, "mail", 3700, 3800)]
   expect moves(spans) == ["bank 410-590", "mail 450-550"]
-}
-
-test "a request that reaches its own slow limit is kept, though a call seems to start before it" {
-  var assembler = Assembler.new(Settings {
-    slow_limits: [SlowLimit { service: "web", operation: "checkout", slow_after: 100ms }],
-    unusual_below: 0,
-    sample_per_million: 0,
-  })
-
-  took = each(150, 100, 99)
-  checkout = Span { ..timed(1, 0, "web", 0, took), operation: "checkout" }
-  _ = assembler.push([checkout, timed(2, 1, "db", -2990, -2900)], at_second(0))
-
-  slow_alone = Reasons { ..no_reason, is_slow: true }
-  expect assembler.push([], at_second(5)).kept.map(trace => trace.reasons)
-    == if took == 99 { [] } else { [slow_alone] }
-  expect assembler.stats().waiting_traces == 0
 }

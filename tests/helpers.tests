@@ -1,5 +1,6 @@
 // Ways to send spans through an assembler, and to read what comes out.
 
+import /src/policy { Reasons }
 import /src/samples { at_second, in_trace, ms, origin }
 import /src/settings { Settings }
 import /src/span { Span }
@@ -22,6 +23,11 @@ pub fn start_trace(edit assembler: Assembler, spans: List<Span>) -> List<Trace> 
 // Starts a new trace, and lets a minute pass, so that it goes quiet.
 pub fn send(edit assembler: Assembler, spans: List<Span>) -> List<Trace> {
   start_trace(edit assembler, spans) + assembler.push([], at_second(60)).kept
+}
+
+// Sends each span as a request. Returns why each was kept, or none if it was dropped.
+pub fn send_each(edit assembler: Assembler, requests: List<Span>) -> List<Reasons?> {
+  requests.map(root => send(edit assembler, [root]).first()?.reasons)
 }
 
 // Describes part of a `timed` span, as in "db 10-90".

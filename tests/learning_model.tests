@@ -1,7 +1,7 @@
 // Runs the assembler beside a slow model of learning, which keeps one plain list and sorts it.
 
 import /src/learned { Listing, Name, bytes_for }
-import /src/samples { at_second, call, in_trace }
+import /src/samples { at_second, call, in_trace, strict }
 import /src/settings { RoutineOperation, Settings, SlowLimit }
 import /src/span { Span }
 import /src/window { Usual }
@@ -38,11 +38,10 @@ fn settings_of(it: Tuning) -> Settings {
   own = SlowLimit { service, operation: "put", slow_after: 1s }
   routine = RoutineOperation { service: "", operation: "bget" }
   Settings {
+    ..strict,
     max_bytes: if it.lets_traces_wait { 1 << 40 } else { 0 },
     slow_limits: if it.has_slow_limit { [own] } else { [] },
     routine_operations: if it.has_routine_operation { [routine] } else { [] },
-    unusual_below: 0,
-    sample_per_million: 0,
     learn_window: 5 - it.window,
     learn_after: it.after,
     limit_per_mille: it.per_mille % 1001,

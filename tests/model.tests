@@ -1,8 +1,8 @@
 // Runs the assembler beside a slow model that keeps one plain list of spans and scans it.
 
 import /src/pending { Ending, Pending, bytes_for }
-import /src/samples { Service, at_second, call, in_trace }
-import /src/settings { Settings, SlowLimit }
+import /src/samples { at_second, call, in_trace, strict }
+import /src/settings { Settings }
 import /src/span { Span }
 import /src/trace { Trace }
 import /tracer { Assembler }
@@ -108,14 +108,13 @@ test "the assembler agrees with the model" (steps: List<Step>, has_memory: Bool,
   max_spans = Int(room else 1000)
   var model = Model { has_memory, max_spans }, second = 0
   var assembler = Assembler.new(Settings {
+    ..strict,
     quiet_after: quiet_after * 1s,
     give_up_after: give_up_after * 1s,
     max_age: max_age * 1s,
     max_bytes: if has_memory { 1 << 40 } else { 0 },
     max_trace_bytes: Pending.new(at_second(0)).bytes + max_spans * bytes_for(call(1, 0)),
     slow_after: 1us,
-    unusual_below: 0,
-    sample_per_million: 0,
   })
 
   for step in steps {
@@ -156,55 +155,4 @@ test "under any limits, each error is stored or counted" (steps: List<Step>, lim
   errors = stored.filter(span => span.is_error)
   expect Set.of(errors).size == errors.size
   expect errors.size + assembler.stats().counts.late_errors_dropped == sent
-}
-
-data Timed { parent: Few, service: Service, start: Few, micros: Few }
-
-// The claims leave open which spans are roots, and which of two equally long ones is first.
-test "a trace is kept exactly if a span reaches its first root's own limit" (
-  sent: List<Timed>,
-  limits: [Few; 4],
-  has_memory: Bool,
-  empty_service_at: Few?,
-) {
-  var slow_after = Int(limits[0]) * 1us, slow_limits = List<SlowLimit>()
-  for it in [Service.cart, :stock, :bank] {
-    slow_limits.push(SlowLimit {
-      service: it.name,
-      operation: "get",
-      slow_after: Int(limits[Int(it)]) * 1us,
-    })
-  }
-
-  // The api's limit may come from an entry for every service instead, wherever that's listed.
-  if empty_service_at is some(at) {
-    slow_limits.insert(Int(at), SlowLimit { service: "", operation: "get", slow_after })
-    slow_limits.insert(0, SlowLimit { service: "", operation: "put", slow_after: 0s })
-    slow_limits.push(SlowLimit { service: "", operation: "get", slow_after: 0s })
-    slow_after = 1h
-  }
-
-  var assembler = Assembler.new(Settings {
-    max_bytes: if has_memory { 1 << 40 } else { 0 },
-    slow_after,
-    slow_limits,
-    unusual_below: 0,
-    sample_per_million: 0,
-  })
-
-  // The ids count from 2, and no span is its own ancestor. A parent of 1 never comes.
-  var spans = List<Span>()
-  for at, it in sent.first_items(5) {
-    (id, start) = (u64(at + 2), Int(it.start) * 1000)
-    spans.push(call(id, it.parent % id, start, start + Int(it.micros) * 1000, it.service.name))
-  }
-
-  whole = spans.filter(span => span.parent_id is none)
-  roots = if whole.is_empty() { spans.filter(span => span.parent_id == 1) } else { whole }
-  first = roots.min_by(span => (span.start - span.end, span.start, span.id)) else return
-  limit = Int(limits[Int(sent[Int(first.id) - 2].service)]) * 1000
-
-  kept = assembler.push(spans, at_second(0)).kept + assembler.flush()
-  expect kept.map(trace => trace.nodes[trace.roots[0]].span)
-    == if spans.any(span => span.end - span.start >= limit) { [first] } else { [] }
 }

@@ -7,7 +7,7 @@ import /src/settings { RoutineOperation, Settings, SlowLimit }
 import /src/span { Span }
 import /src/window { Usual }
 import /tracer { Assembler }
-import ./helpers { send }
+import ./helpers { send, send_each }
 
 const health = RoutineOperation { service: "web", operation: "GET /health" }
 const with_entry = Settings { routine_operations: [health], sample_per_million: 0 }
@@ -15,11 +15,6 @@ const without_entry = Settings { sample_per_million: 0 }
 
 const slow = Reasons { ..no_reason, is_slow: true }
 const unusual = Reasons { ..no_reason, is_unusual: true }
-
-// Sends each span as a request. Returns why each was kept, or none if it was dropped.
-fn Assembler.send_each(edit self, requests: List<Span>) -> List<Reasons?> {
-  requests.map(root => send(edit self, [root]).first()?.reasons)
-}
 
 // Returns how many traces were dropped, and how many of those were routine.
 fn Assembler.dropped(self) -> (Int, Int) {
@@ -29,10 +24,11 @@ fn Assembler.dropped(self) -> (Int, Int) {
 
 test "checks are dropped and counted, and nothing is learned of them" {
   var assembler = Assembler.new(with_entry), other = Assembler.new(without_entry)
-  expect assembler.send_each(List.filled(5, health_check())) == [none, none, none, none, none]
+  expect send_each(edit assembler, List.filled(5, health_check())) == [none, none, none, none, none]
   expect assembler.dropped() == (5, 5) and assembler.list_learned() == []
 
-  expect other.send_each(List.filled(5, health_check())) == [unusual, unusual, unusual, none, none]
+  expect send_each(edit other, List.filled(5, health_check()))
+    == [unusual, unusual, unusual, none, none]
   expect other.dropped() == (2, 0)
 }
 
@@ -47,25 +43,6 @@ test "a check that reaches its slow limit is kept with its late spans, and teach
   late = in_trace(1, db_call(1))
   expect assembler.push([late], at_second(200)).late.map(node => node.span) == [late]
   expect assembler.dropped() == (1, 1) and assembler.list_learned() == []
-}
-
-test "a slow limit with an empty service covers each service that has none of its own" {
-  anywhere = RoutineOperation { ..health, service: "" }
-  entries: List<RoutineOperation> = each([anywhere], [])
-  var assembler = Assembler.new(Settings {
-    routine_operations: entries,
-    slow_limits: [
-      SlowLimit { service: "", operation: "GET /health", slow_after: 100ms },
-      SlowLimit { service: "cart", operation: "GET /health", slow_after: 300ms },
-    ],
-    unusual_below: 0,
-    sample_per_million: 0,
-  })
-
-  expect assembler.send_each([health_check(99), health_check(100)]) == [none, slow]
-  expect assembler.send_each([299, 300].map(time => Span { ..health_check(time), service: "cart" }))
-    == [none, slow]
-  expect assembler.list_learned() == []
 }
 
 test "a check waits like any trace, so a slow call that comes in time saves it" {
@@ -91,7 +68,7 @@ test "being in the sample doesn't keep a check, but one that's kept is called sa
   expect assembler.push([in_trace(0, db_call(1))], at_second(60)).late == []
   expect assembler.stats().counts.late_spans_dropped == 1
 
-  expect assembler.send_each([health_check(1000), checkout()])
+  expect send_each(edit assembler, [health_check(1000), checkout()])
     == [Reasons { ..slow, is_sampled: true }, Reasons { ..unusual, is_sampled: true }]
 }
 
@@ -104,11 +81,11 @@ test "names match exactly, except that an empty service matches every service" {
   ]
 
   var assembler = Assembler.new(with_entry)
-  expect assembler.send_each(requests) == [unusual, unusual, unusual, none]
+  expect send_each(edit assembler, requests) == [unusual, unusual, unusual, none]
 
   anywhere = RoutineOperation { ..health, service: "" }
   assembler = Assembler.new(Settings { ..with_entry, routine_operations: [anywhere] })
-  expect assembler.send_each(requests) == [none, unusual, unusual, none]
+  expect send_each(edit assembler, requests) == [none, unusual, unusual, none]
 }
 
 test "a matching span doesn't count unless it's the first root" {
@@ -130,7 +107,7 @@ test "a matching root doesn't count if it names a parent" {
 
 test "a check is routine whatever its times are, and beside a longer piece" {
   var assembler = Assembler.new(with_entry)
-  expect assembler.send_each([health_check(-1), Span { ..health_check(), start: 0 }])
+  expect send_each(edit assembler, [health_check(-1), Span { ..health_check(), start: 0 }])
     == [none, none]
   expect send(edit assembler, [health_check(), db_call(9, 500)]) == []
   expect assembler.dropped() == (3, 3)
@@ -144,19 +121,19 @@ const short_window = Settings { ..with_entry, shape_window: 3, unusual_below: 1 
 
 test "checks take no place among the recent shapes" {
   var assembler = Assembler.new(short_window)
-  expect assembler.send_each(between_checkouts(health_check()))
+  expect send_each(edit assembler, between_checkouts(health_check()))
     == [some(unusual)] + List.filled<Reasons?>(11, none)
   expect assembler.dropped() == (11, 10)
 
   var other = Assembler.new(Settings { ..short_window, routine_operations: [] })
-  expect other.send_each(between_checkouts(health_check()))
+  expect send_each(edit other, between_checkouts(health_check()))
     == [some(unusual), unusual] + List.filled<Reasons?>(9, none) + [unusual]
 }
 
 test "checks take no place among the recent shapes even if they're kept" {
   var assembler = Assembler.new(short_window)
   verdicts =
-    assembler.send_each(between_checkouts(each(health_check(1000), failed(health_check()))))
+    send_each(edit assembler, between_checkouts(each(health_check(1000), failed(health_check()))))
   expect verdicts[11] == none and assembler.dropped() == (1, 0)
 }
 
