@@ -13,22 +13,6 @@ import (
 	"time"
 )
 
-const ms = time.Millisecond
-
-var lastTrace atomic.Uint64
-
-// timed returns a new request of one span.
-func timed(operation string, took time.Duration) Span {
-	return Span{
-		TraceID: traceID(lastTrace.Add(1)), ID: 1, Service: "web", Operation: operation,
-		Start: 1, End: 1 + int64(took),
-	}
-}
-
-func decide(assembler *Assembler, spans ...Span) []Trace {
-	return append(must(assembler.Push(spans, noon)).Kept, must(assembler.Flush())...)
-}
-
 func smallWindow(s *Settings) { s.LearnWindow, s.LearnAfter, s.LimitPerMille = 10, 5, 800 }
 
 func afterFive(t *testing.T) *Assembler {

@@ -8,33 +8,6 @@ import (
 	"time"
 )
 
-const spansPerRequest = 50
-
-var services = func() (names [40]string) {
-	for i := range names {
-		names[i] = fmt.Sprintf("service-%02d", i)
-	}
-	return names
-}()
-
-// request returns one request through forty services with skewed clocks, children before parents.
-// One request in a hundred fails, in the span that arrives first.
-func request(n uint64, payload []byte) []Span {
-	spans := make([]Span, spansPerRequest)
-	for i := range spans {
-		id := spansPerRequest - i
-		service := id % len(services)
-		start := noon.UnixNano() + int64(service)*int64(time.Second) + int64(id)*1000
-		spans[i] = Span{
-			TraceID: traceID(n), ID: uint64(id), ParentID: uint64(id / 2),
-			Service: services[service], Operation: "GET /items",
-			Start: start, End: start + 1_000_000 - int64(id)*2000, Payload: payload,
-		}
-	}
-	spans[0].IsError = n%100 == 0
-	return spans
-}
-
 // Each goroutine has a share of every request's spans, as if it served some of the services.
 func TestGoroutinesUnderMemoryPressureLoseNoSpanOfAFailedTrace(t *testing.T) {
 	const goroutines, requests = 5, 4000

@@ -1,47 +1,12 @@
 package tracer
 
 import (
-	"encoding/binary"
 	"errors"
 	"math"
-	"reflect"
 	"strings"
 	"testing"
 	"time"
 )
-
-var noon = time.Date(2027, 1, 8, 12, 0, 0, 0, time.UTC)
-
-func traceID(n uint64) (id TraceID) {
-	binary.BigEndian.PutUint64(id[8:], n)
-	return id
-}
-
-// open returns an Assembler that keeps only failed and slow traces, unless change says otherwise.
-func open(t testing.TB, change func(*Settings)) *Assembler {
-	settings := DefaultSettings()
-	settings.UnusualBelow, settings.SamplePerMillion = 0, 0
-	if change != nil {
-		change(&settings)
-	}
-	assembler := must(New(settings))
-	t.Cleanup(assembler.Close)
-	return assembler
-}
-
-func must[T any](value T, err error) T {
-	if err != nil {
-		panic(err)
-	}
-	return value
-}
-
-func expect[T any](t testing.TB, got, want T) {
-	t.Helper()
-	if !reflect.DeepEqual(got, want) {
-		t.Fatalf("got  %+v\nwant %+v", got, want)
-	}
-}
 
 func TestAFailedTraceAndItsLateSpanComeBackCorrected(t *testing.T) {
 	id := TraceID{1, 2, 3, 4, 5, 6, 7, 8, 9, 10, 11, 12, 13, 14, 15, 16}

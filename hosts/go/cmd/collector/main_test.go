@@ -8,7 +8,6 @@ import (
 	"log"
 	"os"
 	"strings"
-	"sync/atomic"
 	"testing"
 	"time"
 
@@ -16,14 +15,6 @@ import (
 )
 
 const failedSpan = `{"trace":"000000000000000000000000000000ff","id":1,"service":"web","operation":"GET","error":true}` + "\n"
-
-func collectAll(t *testing.T, input string) string {
-	var out strings.Builder
-	if err := collect(context.Background(), tracer.DefaultSettings(), strings.NewReader(input), &out); err != nil {
-		t.Fatal(err)
-	}
-	return out.String()
-}
 
 func TestTheSample(t *testing.T) {
 	sample, err := os.ReadFile("sample.jsonl")
@@ -110,23 +101,6 @@ func TestATraceIsStoredWhileTheInputIsIdleAndItsLateSpanFollows(t *testing.T) {
 	expectLine("  at 0s: web GET took 0s and failed")
 	io.WriteString(sender, strings.Replace(failedSpan, `"id":1`, `"id":2`, 1))
 	expectLine("late span of 000000000000000000000000000000ff: web GET took 0s and failed")
-}
-
-// flood is an endless input of failed traces, which tells the collector to stop during one read.
-type flood struct {
-	linesPerRead, readsUntilStop int
-	stop                         func()
-	sent                         atomic.Int64
-}
-
-func (f *flood) Read(into []byte) (size int, err error) {
-	for range f.linesPerRead {
-		size += copy(into[size:], fmt.Sprintf(`{"trace":"%032x","error":true}`+"\n", f.sent.Add(1)))
-	}
-	if f.readsUntilStop--; f.readsUntilStop == 0 {
-		f.stop()
-	}
-	return size, nil
 }
 
 func expectNoLoss(t *testing.T, linesPerRead, readsUntilStop int) {

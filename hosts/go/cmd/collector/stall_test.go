@@ -16,12 +16,6 @@ import (
 	"tracer"
 )
 
-// line returns a span that lasts 1 ms.
-func line(trace, id, parent int, service string, isError bool) string {
-	return fmt.Sprintf(`{"trace":"%032x","id":%d,"parent":%d,"service":%q,"start":1,"end":1000001,"error":%t}`+"\n",
-		trace, id, parent, service, isError)
-}
-
 // sideBySide runs subtests that mostly sleep all at once, however few cores there are.
 func sideBySide[Case any](t *testing.T, cases []Case, test func(*testing.T, Case)) {
 	var group sync.WaitGroup
