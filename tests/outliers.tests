@@ -2,7 +2,9 @@
 
 import /src/learned { Listing, Name, NegativeTime }
 import /src/policy { Reasons }
-import /src/samples { at_second, checkout, db_call, failed, in_trace, ms, no_reason, strict }
+import /src/samples {
+  at_second, checkout, db_call, failed, in_trace, ms, no_reason, strict, web_request,
+}
 import /src/settings { Settings, SlowLimit }
 import /src/span { Span }
 import /src/trace { Trace }
@@ -112,6 +114,23 @@ test "an operation with a slow limit of its own is never learned or judged" {
 
   assembler.replace_learned(saved)
   expect assembler.list_learned() == []
+}
+
+test "being judged doesn't keep an operation from being forgotten" {
+  var assembler =
+    Assembler.new(Settings { ..strict, learn_window: 1, max_learned_bytes: 2500, max_bytes: 0 })
+  (a, b, c) = (web_request("a", 10), web_request("b", 10), web_request("c", 10))
+  expect [a, b, failed(a), c].map(root => verdicts(start_trace(edit assembler, [root])))
+    == [[], [], [(Reasons { ..no_reason, is_failed: true }, usual(10, 10))], []]
+  expect assembler.list_learned().map(it => it.name.operation) == ["b", "c"]
+}
+
+test "one flush teaches in the order in which its traces were due, and then by id" {
+  var assembler = Assembler.new(strict)
+  _ = assembler.push([in_trace(3, checkout(10))], at_second(0))
+  _ = assembler.push([in_trace(2, checkout(30)), in_trace(1, checkout(20))], at_second(1))
+  expect assembler.flush() == []
+  expect assembler.list_learned() == [listing([10, 20, 30], none)]
 }
 
 test "the longest time and the widest margin don't overflow" {

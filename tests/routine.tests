@@ -105,6 +105,15 @@ test "a matching root doesn't count if it names a parent" {
   expect assembler.dropped() == (0, 0)
 }
 
+test "a check that's too old to wait for is unfinished only if it names a parent" {
+  var assembler = Assembler.new(Settings { ..with_entry, unusual_below: 0, max_age: 0s })
+  piece = Span { ..health_check(), parent_id: 9 }
+  expect send(edit assembler, [piece]).map(it => (it.reasons, it.ending))
+    == [(Reasons { ..no_reason, is_unfinished: true }, :too_old)]
+  expect send(edit assembler, [health_check()]) == []
+  expect assembler.dropped() == (1, 1)
+}
+
 test "a check is routine whatever its times are, and beside a longer piece" {
   var assembler = Assembler.new(with_entry)
   expect send_each(edit assembler, [health_check(-1), Span { ..health_check(), start: 0 }])

@@ -1,7 +1,10 @@
 // Which limit makes a request slow. Times are in milliseconds, except in the drawn requests.
 
+import /src/learned { Listing, Name }
 import /src/policy { Reasons }
-import /src/samples { Service, at_second, call, health_check, no_reason, strict, timed }
+import /src/samples {
+  Service, at_second, call, checkout, health_check, ms, no_reason, strict, timed, web_request,
+}
 import /src/settings { RoutineOperation, Settings, SlowLimit }
 import /src/span { Span }
 import /tracer { Assembler }
@@ -43,6 +46,18 @@ test "a slow limit with an empty service covers each service that has none of it
   })) == [none, slow]
 
   expect assembler.list_learned() == []
+}
+
+test "a slow limit with an empty operation covers only operations with an empty name" {
+  unnamed = SlowLimit { service: "", operation: "", slow_after: 100ms }
+  var assembler = Assembler.new(Settings { ..strict, slow_limits: [unnamed] })
+  expect send_each(edit assembler, [web_request("", 100), checkout(500)]) == [slow, none]
+  expect assembler.list_learned()
+    == [Listing { name: Name { service: "web", operation: "checkout" }, times: [500 * ms] }]
+
+  load = Listing { name: Name { service: "cart", operation: "load" }, times: [30 * ms] }
+  assembler.replace_learned([Listing { ..load, name: Name { ..load.name, operation: "" } }, load])
+  expect assembler.list_learned() == [load]
 }
 
 type Few = u64 where it <= 3

@@ -2,10 +2,11 @@
 
 import /src/pending
 import /src/policy { Reasons }
-import /src/samples { at_second, call, failed, ms, no_reason, strict }
+import /src/samples { at_second, call, failed, ms, no_reason, strict, timed }
 import /src/settings { Settings }
 import /src/span { Span }
 import /tracer { Assembler }
+import ./helpers { stretch }
 
 const unfinished = Reasons { ..no_reason, is_unfinished: true }
 
@@ -78,4 +79,25 @@ test "a trace isn't unfinished once any span names no parent, even if it isn't w
 
 test "a cycle has no root, so it's unfinished though it's whole" {
   expect verdicts([orphan, call(1, orphan.id)], each(no_room, no_time)) == [unfinished]
+}
+
+test "a trace that goes quiet at the very moment that it's too old isn't unfinished" {
+  max_age = each(60s, 59s)
+  var assembler = Assembler.new(Settings { ..strict, max_age })
+  expect assembler.push([orphan], at_second(0)).kept == []
+  expect assembler.push([], at_second(60)).kept.map(it => (it.reasons, it.ending))
+    == if max_age == 60s { [] } else { [(unfinished, :too_old)] }
+  expect assembler.stats().waiting_traces == 0
+}
+
+test "an unfinished trace goes by its longest piece's clock, and its late root isn't moved" {
+  var assembler = Assembler.new(no_room)
+  piece = [timed(2, 1, "api", 0, 900), timed(3, 2, "db", 3100, 3200)]
+  [trace] = assembler.push(piece, at_second(0)).kept else panic("expected one trace")
+  expect trace.reasons == unfinished
+  expect trace.nodes.map(it => stretch(it.span, it.start, it.end)) == ["api 0-900", "db 400-500"]
+
+  late = assembler.push([timed(4, 2, "db", 3300, 3400)], at_second(1)).late
+    + assembler.push([timed(1, 0, "web", 5000, 6000)], at_second(2)).late
+  expect late.map(it => stretch(it.span, it.start, it.end)) == ["db 600-700", "web 5000-6000"]
 }

@@ -69,6 +69,15 @@ func TestEachSettingGivesItsReason(t *testing.T) {
 	}
 }
 
+func TestASettingCountsInWholeMicroseconds(t *testing.T) {
+	assembler := open(t, func(s *Settings) { s.SlowAfter = 1999 * time.Nanosecond })
+	expect(t, len(decide(assembler, timed("checkout", 999*time.Nanosecond))), 0)
+
+	kept := decide(assembler, timed("checkout", 1000*time.Nanosecond))
+	expect(t, len(kept), 1)
+	expect(t, kept[0].Reasons, Reasons{IsSlow: true})
+}
+
 func TestABadSettingIsRefused(t *testing.T) {
 	for field, settings := range map[string]Settings{
 		"QuietAfter":       {QuietAfter: -time.Second},

@@ -68,6 +68,22 @@ func TestUnfinishedIsPrintedAfterTheOtherReasons(t *testing.T) {
 	}
 }
 
+func TestAChainIsIndentedAsFarAsItsFortiethSpan(t *testing.T) {
+	var input, want strings.Builder
+	want.WriteString("trace 00000000000000000000000000000001 (flushed): failed unusual\n")
+	for id := 1; id <= 45; id++ {
+		input.WriteString(line(1, id, id-1, fmt.Sprint(id), true))
+		fmt.Fprintf(&want, "%sat 0s: %d  took 1ms and failed", strings.Repeat(" ", min(2*id, 80)), id)
+		if id < 45 {
+			want.WriteString("\n")
+		}
+	}
+
+	if got := collectAll(t, input.String()); got != want.String()+", 1ms critical\n" {
+		t.Errorf("got:\n%s", got)
+	}
+}
+
 func TestABadLineIsReportedAndSkipped(t *testing.T) {
 	var logged strings.Builder
 	log.SetOutput(&logged)
