@@ -3,7 +3,7 @@
 // The caller owns the network, the storage and the clock. It pushes spans as they arrive, and
 // stores whatever comes back.
 
-part src/terms, src/outlier_terms, src/routine_terms
+part src/terms/decided, src/terms/kept, src/terms/shapes, src/terms/outliers, src/terms/remembered
 
 import ./src/buffer { Buffer, Closed }
 import ./src/clocks { Shifts }
@@ -95,11 +95,7 @@ export fn Assembler.push(edit self, batch: [Span], now: Moment) -> Output {
 
   // No failed or slow span is lost, nor a sampled one unless its trace was routine. If it came in
   // time, it's still waiting or has just been kept.
-  claim every span: Span {
-    if @must_keep(span) and before.is_in_time(span, batch) {
-      @buffer.holds(span) or has_span(result.kept, span)
-    }
-  }
+  claim @loses_no_needed_span(before, batch, result.kept)
 
   // Nor is a trace dropped if any of its spans reaches its first root's own slow limit.
   claim @drops_no_slow_trace(before, batch, result.kept)
@@ -116,11 +112,7 @@ export fn Assembler.push(edit self, batch: [Span], now: Moment) -> Output {
   claim @has_recorded_shapes(before) and @drops_no_unusual_trace(before, result.kept)
 
   // A kept trace has all the spans that came in time for it, once each, and nothing else.
-  claim every trace in result.kept {
-    trace.is_sound() and trace.spans().all_distinct(span => span) and every span: Span {
-      trace.has(span) == (span.trace_id == trace.id and before.is_in_time(span, batch))
-    }
-  }
+  claim every trace in result.kept { before.is_source_of(trace, batch) }
 
   // It comes out once, and only for a reason that's true.
   claim @has_let_go_of(result.kept)
@@ -165,7 +157,11 @@ export fn Assembler.flush(edit self) -> List<Trace> {
   spec before = old self
 
   claim @buffer.traces.is_empty() and @settings == before.settings
-  claim @has_settled(before, result) and @has_let_go_of(result)
+  claim @loses_no_needed_span(before, [], result) and @has_let_go_of(result)
+  claim every trace in result {
+    before.is_source_of(trace, []) and trace.has_true_reasons(@settings)
+  }
+
   claim @drops_no_slow_trace(before, [], result) and @drops_no_unusual_trace(before, result)
   claim @lists_what_it_decided(before, []) and @has_learned_in_turn(before)
   claim has_the_outliers(result, @just_decided, @settings)
@@ -264,7 +260,11 @@ fn Assembler.admit(edit self, batch: [Span], now: Moment) -> List<Node> {
 fn Assembler.decide_due(edit self, now: Moment?) -> List<Trace> {
   spec before = old self
 
-  claim @has_settled(before, result) and @has_let_go_of(result)
+  claim @loses_no_needed_span(before, [], result) and @has_let_go_of(result)
+  claim every trace in result {
+    before.is_source_of(trace, []) and trace.has_true_reasons(@settings)
+  }
+
   claim @drops_no_slow_trace(before, [], result) and @drops_no_unusual_trace(before, result)
   claim @lists_what_it_decided(before, []) and @has_learned_in_turn(before)
   claim has_the_outliers(result, @just_decided, @settings)
@@ -275,7 +275,7 @@ fn Assembler.decide_due(edit self, now: Moment?) -> List<Trace> {
   claim @has_compared_shapes(before, result) and @has_recorded_shapes(before)
   claim remembers(@decisions.ledger(), before.decisions, result)
   claim @forgets_only_for_room(before, [], result)
-  claim @buffer.keeps_times_of(before.buffer)
+  claim @buffer.is_part_of(before.buffer)
   claim if now is some(time) { @buffer.may_all_wait(time, @settings) }
   claim if now is some(time) { has_the_unfinished(result, before.buffer, time, @settings) }
   claim if now is none { @buffer.traces.is_empty() } else { @buffer.bytes <= @settings.max_bytes }
@@ -285,14 +285,19 @@ fn Assembler.decide_due(edit self, now: Moment?) -> List<Trace> {
   @just_decided = proof_only([])
   while @next_due(now) is some((id, ending)) {
     // The claims hold after each trace, since a decision touches no other trace.
-    invariant @has_settled(before, kept) and remembers(@decisions.ledger(), before.decisions, kept)
+    invariant every trace in kept {
+      before.is_source_of(trace, []) and trace.has_true_reasons(@settings)
+    }
+
+    invariant @loses_no_needed_span(before, [], kept)
+      and remembers(@decisions.ledger(), before.decisions, kept)
     invariant @has_let_go_of(kept) and @has_compared_shapes(before, kept)
     invariant @has_recorded_shapes(before) and @drops_no_unusual_trace(before, kept)
     invariant @drops_no_slow_trace(before, [], kept)
     invariant @lists_what_it_decided(before, []) and @has_learned_in_turn(before)
     invariant has_the_outliers(kept, @just_decided, @settings)
-    invariant @has_made(@decisions.ledger(), before, [], kept)
-    invariant @buffer.keeps_times_of(before.buffer) and @buffer.is_part_of(before.buffer)
+    invariant @has_each_decision_in(@decisions.ledger(), before, [], kept)
+    invariant @buffer.is_part_of(before.buffer)
     invariant every other, waiting in before.buffer.traces {
       if now is some(time) and is_unfinished(waiting, time, @settings) {
         @buffer.traces.has(other) or any trace in kept { trace.id == other }
@@ -308,7 +313,7 @@ fn Assembler.decide_due(edit self, now: Moment?) -> List<Trace> {
 
   spec all = @decisions.ledger()
   @decisions.trim(@settings.max_decision_bytes)
-  prove @has_made(all, before, [], kept)
+  prove @has_each_decision_in(all, before, [], kept)
     and @decisions.has_newest_of(all, @settings.max_decision_bytes)
   kept
 }
@@ -344,7 +349,7 @@ fn Assembler.decide(edit self, id: TraceId, ending: Ending) -> Trace? {
 
   claim if result is some(trace) {
     trace.id == id
-      and is_source_of(before.buffer, trace)
+      and before.is_source_of(trace, [])
       and has_shifts_of(@decisions.ledger(), trace)
       and trace.has_true_reasons(@settings)
   } else {
@@ -358,7 +363,7 @@ fn Assembler.decide(edit self, id: TraceId, ending: Ending) -> Trace? {
     any span in before.buffer.traces[id].spans { span.parent_id is none }
   }
 
-  claim @buffer.keeps_times_of(before.buffer) and @buffer.is_part_of(before.buffer)
+  claim @buffer.is_part_of(before.buffer)
   claim before.shapes.all.is_prefix_of(@shapes.all)
   claim if result is some(trace) {
     trace.is_judged_by(@shapes.all, before.shapes.all.size, @settings)
@@ -367,7 +372,7 @@ fn Assembler.decide(edit self, id: TraceId, ending: Ending) -> Trace? {
   claim @just_decided.last() is some(it)
     and @just_decided == before.just_decided + [it]
     and it.root.trace_id == id
-    and before.has_trace(it, [])
+    and it.sums_up_its_trace(before, [])
     and it.has_shape_if_due(@settings)
     and @shapes.all == before.shapes.all + shapes_in([it])
     and judges(before.learned.records(), it.root, it.usual, @settings)
@@ -409,7 +414,7 @@ fn Assembler.decide(edit self, id: TraceId, ending: Ending) -> Trace? {
 
   reasons = Reasons.of(closed.spans, root, ending, sightings, usual, @settings)
   prove root.trace_id == id
-  prove before.has_trace(decided, [])
+  prove decided.sums_up_its_trace(before, [])
   if not reasons.are_enough(is_routine) {
     prove is_under_its_limit(closed.spans, @settings)
     @decisions.remember(id, :dropped)

@@ -114,7 +114,7 @@ pub fn Buffer.close(edit self, id: TraceId, ending: Ending, settings: Settings) 
     @traces.has(other) == (other != id and (old @traces).has(other))
   }
 
-  claim @keeps_times_of(old self) and @is_part_of(old self)
+  claim @is_part_of(old self)
 
   claim if (old self).has_deadlines(settings) { @has_deadlines(settings) }
 
@@ -170,14 +170,7 @@ pub spec fn Buffer.notes_arrivals(self, earlier: Buffer, batch: [Span], now: Mom
   }
 }
 
-pub spec fn Buffer.keeps_times_of(self, earlier: Buffer) -> Bool {
-  every id, trace in @traces {
-    earlier.traces.get(id) is some(was)
-      and trace.first_seen == was.first_seen
-      and trace.last_seen == was.last_seen
-  }
-}
-
+// Each trace was waiting in the earlier buffer, with the same spans and times of arrival.
 pub spec fn Buffer.is_part_of(self, earlier: Buffer) -> Bool {
   every id, trace in @traces { identical(earlier.traces.get(id), some(trace)) }
 }

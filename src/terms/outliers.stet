@@ -1,46 +1,6 @@
-// The terms that tracer.stet's claims about outliers use. None of this is built.
+// Terms for what a call learns, and the traces that are outliers.
 
 part of tracer
-
-// A trace's first root, whether any of its spans failed, what it was judged by, and any shape that
-// was recorded for it.
-spec data Decided {
-  root: Span,
-  has_error: Bool,
-  usual: Usual?,
-  has_known_shape: Bool,
-  shape: Shape?,
-}
-
-// `just_decided` has each trace that has stopped waiting, once, and no other.
-spec fn Assembler.lists_what_it_decided(self, before: Assembler, batch: [Span]) -> Bool {
-  @just_decided.all_distinct(it => it.root.trace_id)
-    and (every it in @just_decided { before.has_trace(it, batch) })
-    and every id: TraceId {
-      (any it in @just_decided { it.root.trace_id == id })
-        == (before.is_open(id, batch) and not @buffer.traces.has(id))
-    }
-}
-
-// The root, the error and the shape are those of all the trace's spans that came in time.
-spec fn Assembler.has_trace(self, decided: Decided, batch: [Span]) -> Bool {
-  any spans: List<Span> {
-    decided.sums_up(spans) and every span: Span {
-      spans.has(span) == (span.trace_id == decided.root.trace_id and @is_in_time(span, batch))
-    }
-  }
-}
-
-spec fn Decided.sums_up(self, spans: [Span]) -> Bool {
-  opaque
-
-  spans.all_distinct(span => span)
-    and spans.sorted((a, b) => a.comes_before(b))
-    and first_root_of(spans) is some(at)
-    and spans.get(at) == @root
-    and (@shape is none or @shape == shape_of_spans(spans))
-    and @has_error == any span in spans { span.is_error }
-}
 
 // Each trace was judged by what those before it had taught, and nothing else was learned.
 spec fn Assembler.has_learned_in_turn(self, before: Assembler) -> Bool {
