@@ -5,7 +5,7 @@
 
 part src/terms/decided, src/terms/kept, src/terms/shapes, src/terms/outliers, src/terms/remembered
 
-import ./src/buffer { Buffer, Closed }
+import ./src/buffer { Buffer, Closed, none_is_left_beyond_waiting }
 import ./src/clocks { Shifts }
 import ./src/decisions { Decisions, Ledger }
 import ./src/learned {
@@ -93,59 +93,25 @@ export fn Assembler.new(settings: Settings) -> Assembler {
 export fn Assembler.push(edit self, batch: [Span], now: Moment) -> Output {
   spec before = old self
 
-  // No failed or slow span is lost, nor a sampled one unless its trace was routine. If it came in
-  // time, it's still waiting or has just been kept.
-  claim @loses_no_needed_span(before, batch, result.kept)
-
-  // Nor is a trace dropped if any of its spans reaches its first root's own slow limit.
-  claim @drops_no_slow_trace(before, batch, result.kept)
+  claim @has_decided_by_the_rules(before, batch, result.kept)
+  claim @forgets_only_for_room(before, batch, result.kept)
 
   // A request that's too large or too old to wait for isn't dropped before its root comes.
   claim @drops_no_unfinished_trace(before, batch, now, result.kept)
 
-  // Each decided trace is judged and then teaches. Every outlier is kept, and no other is called
-  // one.
-  claim @lists_what_it_decided(before, batch) and @has_learned_in_turn(before)
-  claim has_the_outliers(result.kept, @just_decided, @settings)
-
-  // A routine trace adds nothing to the recent shapes. Any other is kept if its shape is unusual.
-  claim @has_recorded_shapes(before) and @drops_no_unusual_trace(before, result.kept)
-
-  // A kept trace has all the spans that came in time for it, once each, and nothing else.
-  claim every trace in result.kept { before.is_source_of(trace, batch) }
-
-  // It comes out once, and only for a reason that's true.
-  claim @has_let_go_of(result.kept)
-  claim every trace in result.kept { trace.has_true_reasons(@settings) }
-  claim @has_compared_shapes(before, result.kept)
-
-  // Only spans that came in time are waiting, so a late one can't come out again in a trace.
-  claim every span: Span {
-    if @buffer.holds(span) { before.is_in_time(span, batch) }
-  }
-
-  // Late spans follow the remembered decision, and that's what was done with their trace.
+  // Late spans follow the remembered decision, and get the remembered shift.
   claim result.late.map(node => node.span)
     == batch.filter(span => before.decisions.is_kept(span.trace_id))
-  claim every node in result.late { node.keeps_duration() }
-  claim remembers(@decisions.ledger(), before.decisions, result.kept)
+  claim every node in result.late { node.keeps_duration() and before.has_shifted(node) }
 
-  // A late span gets the remembered shift, which is the one that its host had in the kept trace.
-  claim every node in result.late { before.has_shifted(node) }
-
-  // No trace is left waiting once it's quiet, too old or too large.
+  // No trace is left waiting once it's quiet, too old or too large, or over the limit on memory.
   claim @buffer.may_all_wait(now, @settings) and @buffer.notes_arrivals(before.buffer, batch, now)
+  claim @buffer.bytes <= @settings.max_bytes
 
   // None is decided sooner, unless memory is short and it's the next that's due.
   claim before Buffer.close(waiting, id, ending, _) {
     waiting.must_close(id, ending, now, old @settings)
   }
-
-  // A decision is only forgotten to make room, and the oldest goes first.
-  claim @forgets_only_for_room(before, batch, result.kept)
-
-  claim @settings == before.settings
-  claim @buffer.bytes <= @settings.max_bytes and @decisions.bytes <= @settings.max_decision_bytes
 
   // The whole batch goes in first, so that an error at its end still saves its trace.
   late = @admit(batch, now)
@@ -156,20 +122,45 @@ export fn Assembler.push(edit self, batch: [Span], now: Moment) -> Output {
 export fn Assembler.flush(edit self) -> List<Trace> {
   spec before = old self
 
-  claim @buffer.traces.is_empty() and @settings == before.settings
-  claim @loses_no_needed_span(before, [], result) and @has_let_go_of(result)
-  claim every trace in result {
-    before.is_source_of(trace, []) and trace.has_true_reasons(@settings)
-  }
-
-  claim @drops_no_slow_trace(before, [], result) and @drops_no_unusual_trace(before, result)
-  claim @lists_what_it_decided(before, []) and @has_learned_in_turn(before)
-  claim has_the_outliers(result, @just_decided, @settings)
-  claim @has_compared_shapes(before, result) and @has_recorded_shapes(before)
-  claim remembers(@decisions.ledger(), before.decisions, result)
+  claim @has_decided_by_the_rules(before, [], result)
   claim @forgets_only_for_room(before, [], result)
+  claim @buffer.traces.is_empty()
 
   @decide_due(none)
+}
+
+// The rules that a push and a flush both follow. `before` is the assembler as the call found it,
+// `batch` is the spans that it was given, and `kept` is the traces that it has kept.
+spec fn Assembler.has_decided_by_the_rules(
+  self,
+  before: Assembler,
+  batch: [Span],
+  kept: [Trace],
+) -> Bool {
+  @settings == before.settings
+    and @lists_what_it_decided(before, batch)
+    // No failed or slow span is lost, nor a sampled one unless its trace was routine.
+    and @loses_no_needed_span(before, batch, kept)
+    // Nor is a trace dropped if any of its spans reaches its first root's own slow limit.
+    and @drops_no_slow_trace(before, batch, kept)
+    // Each trace is judged and then teaches. Every outlier is kept, and no other is called one.
+    and @has_learned_in_turn(before)
+    and has_the_outliers(kept, @just_decided, @settings)
+    // A routine trace adds nothing to the recent shapes. Any other is kept if its shape is unusual.
+    and @has_recorded_shapes(before)
+    and @has_compared_shapes(before, kept)
+    and @drops_no_unusual_trace(before, kept)
+    // A kept trace comes out once, with just its own spans, and only for a reason that's true.
+    and @has_let_go_of(kept)
+    and (every trace in kept {
+      before.is_source_of(trace, batch) and trace.has_true_reasons(@settings)
+    })
+    // Only spans that came in time are waiting, so a late one can't come out again in a trace.
+    and (every span: Span {
+      if @buffer.holds(span) { before.is_in_time(span, batch) }
+    })
+    // What's remembered of a trace is what was done with it, and the shifts that its hosts had.
+    and remembers(@decisions.ledger(), before.decisions, kept)
 }
 
 // Lists what's been learned, in the order in which the operations would be forgotten.
@@ -260,42 +251,22 @@ fn Assembler.admit(edit self, batch: [Span], now: Moment) -> List<Node> {
 fn Assembler.decide_due(edit self, now: Moment?) -> List<Trace> {
   spec before = old self
 
-  claim @loses_no_needed_span(before, [], result) and @has_let_go_of(result)
-  claim every trace in result {
-    before.is_source_of(trace, []) and trace.has_true_reasons(@settings)
-  }
-
-  claim @drops_no_slow_trace(before, [], result) and @drops_no_unusual_trace(before, result)
-  claim @lists_what_it_decided(before, []) and @has_learned_in_turn(before)
-  claim has_the_outliers(result, @just_decided, @settings)
-  claim every span: Span {
-    if @buffer.holds(span) { before.buffer.holds(span) }
-  }
-
-  claim @has_compared_shapes(before, result) and @has_recorded_shapes(before)
-  claim remembers(@decisions.ledger(), before.decisions, result)
+  claim @has_decided_by_the_rules(before, [], result)
   claim @forgets_only_for_room(before, [], result)
   claim @buffer.is_part_of(before.buffer)
-  claim if now is some(time) { @buffer.may_all_wait(time, @settings) }
-  claim if now is some(time) { has_the_unfinished(result, before.buffer, time, @settings) }
-  claim if now is none { @buffer.traces.is_empty() } else { @buffer.bytes <= @settings.max_bytes }
-  claim @decisions.bytes <= @settings.max_decision_bytes and @settings == before.settings
+  claim if now is some(time) {
+    @buffer.may_all_wait(time, @settings)
+      and @buffer.bytes <= @settings.max_bytes
+      and has_the_unfinished(result, before.buffer, time, @settings)
+  } else {
+    @buffer.traces.is_empty()
+  }
 
   var kept = List<Trace>()
   @just_decided = proof_only([])
   while @next_due(now) is some((id, ending)) {
     // The claims hold after each trace, since a decision touches no other trace.
-    invariant every trace in kept {
-      before.is_source_of(trace, []) and trace.has_true_reasons(@settings)
-    }
-
-    invariant @loses_no_needed_span(before, [], kept)
-      and remembers(@decisions.ledger(), before.decisions, kept)
-    invariant @has_let_go_of(kept) and @has_compared_shapes(before, kept)
-    invariant @has_recorded_shapes(before) and @drops_no_unusual_trace(before, kept)
-    invariant @drops_no_slow_trace(before, [], kept)
-    invariant @lists_what_it_decided(before, []) and @has_learned_in_turn(before)
-    invariant has_the_outliers(kept, @just_decided, @settings)
+    invariant @has_decided_by_the_rules(before, [], kept)
     invariant @has_each_decision_in(@decisions.ledger(), before, [], kept)
     invariant @buffer.is_part_of(before.buffer)
     invariant every other, waiting in before.buffer.traces {
@@ -309,6 +280,11 @@ fn Assembler.decide_due(edit self, now: Moment?) -> List<Trace> {
     }
 
     if @decide(id, ending) is some(trace) { kept.push(trace) }
+  }
+
+  // No unfinished trace may wait, so each has been kept.
+  proof if now is some(time) {
+    none_is_left_beyond_waiting(@buffer, before.buffer, time, @settings)
   }
 
   spec all = @decisions.ledger()

@@ -191,3 +191,16 @@ pub spec fn Buffer.must_close(
 
   @traces.get(id) is some(trace) and trace.is_due(ending, now, settings)
 }
+
+pub proof fn none_is_left_beyond_waiting(
+  buffer: Buffer,
+  earlier: Buffer,
+  now: Moment,
+  settings: Settings,
+) {
+  require buffer.may_all_wait(now, settings), buffer.is_part_of(earlier)
+
+  claim every id, trace in earlier.traces {
+    if trace.is_beyond_waiting(now, settings) { not buffer.traces.has(id) }
+  }
+}

@@ -24,13 +24,15 @@ spec fn Assembler.has_shifted(self, late: Node) -> Bool {
   @decisions.by_trace.get(late.span.trace_id) is some(:kept(shifts)) and late.is_shifted_by(shifts)
 }
 
+// The decisions are within their limit. One is only forgotten to make room, and the oldest goes
+// first.
 spec fn Assembler.forgets_only_for_room(
   self,
   before: Assembler,
   batch: [Span],
   kept: [Trace],
 ) -> Bool {
-  any all: Ledger {
+  @decisions.bytes <= @settings.max_decision_bytes and any all: Ledger {
     @has_each_decision_in(all, before, batch, kept)
       and @decisions.has_newest_of(all, @settings.max_decision_bytes)
   }
