@@ -13,11 +13,11 @@ import ./src/learned {
 }
 import ./src/node { Node }
 import ./src/pending { Ending, Pending }
-import ./src/policy { Reasons, is_always_slow, is_outlier, is_sampled, is_under_its_limit }
+import ./src/policy { Reasons, Verdict, is_always_slow, is_outlier, is_sampled, is_under_its_limit }
 import ./src/routine { begins_routine_trace, is_routine_root, matches_an_entry }
 import ./src/settings { Settings }
 import ./src/shape { History, Shape, shape_of, shape_of_spans, sightings_in }
-import ./src/span { Span, TraceId }
+import ./src/span { Span, TraceId, are_in_order }
 import ./src/trace { Trace }
 import ./src/tree { Tree, first_root_of }
 import ./src/window { Usual, is_usual_for }
@@ -308,7 +308,8 @@ fn Assembler.decide(edit self, id: TraceId, ending: Ending) -> Trace? {
 
   spec before = old self
 
-  claim @settings == before.settings
+  // Only this trace stops waiting.
+  claim @settings == before.settings and @buffer.is_part_of(before.buffer)
   claim every span: Span {
     @buffer.holds(span) == (span.trace_id != id and before.buffer.holds(span))
   }
@@ -317,62 +318,93 @@ fn Assembler.decide(edit self, id: TraceId, ending: Ending) -> Trace? {
     @buffer.traces.has(other) == (other != id and before.buffer.traces.has(other))
   }
 
+  // Its decision is remembered, and no other changes.
   claim @decisions.by_trace.has(id) and @decisions.is_kept(id) == (result is not none)
   claim @decisions.ledger().adds_to(before.decisions)
   claim every other: TraceId {
     other == id or identical(@decisions.by_trace.get(other), before.decisions.by_trace.get(other))
   }
 
+  // It's judged once, by all of its spans.
+  claim @just_decided.last() is some(it)
+    and it.root.trace_id == id
+    and it.sums_up_its_trace(before, [])
+    and @has_judged_only(it, before)
+
+  // If it's kept, it has its own spans, the remembered shifts and true reasons.
   claim if result is some(trace) {
     trace.id == id
       and before.is_source_of(trace, [])
       and has_shifts_of(@decisions.ledger(), trace)
       and trace.has_true_reasons(@settings)
-  } else {
-    every span: Span {
-      not (@must_keep(span) and span.trace_id == id and before.buffer.holds(span))
-    }
+  }
+
+  // It's called unusual or an outlier exactly if it is one.
+  claim if result is some(trace) {
+    trace.is_judged_by(@shapes.all, before.shapes.all.size, @settings)
+      and @just_decided.last() is some(it)
+      and it.is_reported_by(trace, @settings)
+  }
+
+  // If it's dropped, it wasn't failed, sampled or slow.
+  claim result is not none or every span: Span {
+    not (@must_keep(span) and span.trace_id == id and before.buffer.holds(span))
   }
 
   claim result is not none or before.is_fast(id, [])
+
+  // Nor was it unfinished, an outlier or unusual.
   claim if result is none and ending is :too_large | :too_old {
     any span in before.buffer.traces[id].spans { span.parent_id is none }
   }
 
-  claim @buffer.is_part_of(before.buffer)
-  claim before.shapes.all.is_prefix_of(@shapes.all)
-  claim if result is some(trace) {
-    trace.is_judged_by(@shapes.all, before.shapes.all.size, @settings)
+  claim if result is none and @just_decided.last() is some(it) {
+    not is_outlier(it.root, it.usual, @settings)
+      and not it.is_unusual_after(before.shapes.all, @settings)
   }
 
-  claim @just_decided.last() is some(it)
-    and @just_decided == before.just_decided + [it]
-    and it.root.trace_id == id
-    and it.sums_up_its_trace(before, [])
-    and it.has_shape_if_due(@settings)
-    and @shapes.all == before.shapes.all + shapes_in([it])
-    and judges(before.learned.records(), it.root, it.usual, @settings)
-    and @learned.records()
-      == after_trace(before.learned.records(), it.root, it.has_error, @settings)
-    and if result is some(trace) {
-      it.is_reported_by(trace, @settings)
-    } else {
-      not is_outlier(it.root, it.usual, @settings)
-        and not it.is_unusual_after(before.shapes.all, @settings)
-    }
-
-  var closed = @buffer.close(id, ending, @settings)
-  if ending is :too_large | :memory_pressure { @counts.traces_forced_out += 1 }
-
-  // Sorting keeps the answer from depending on which span happened to arrive first.
-  closed.spans.sort_with((a, b) => a.comes_before(b))
-  prove every span: Span {
-    closed.spans.has(span) == (span.trace_id == id and before.buffer.holds(span))
-  }
-
+  closed = @buffer.close(id, ending, @settings)
   tree = Tree.of(closed.spans)
+  verdict = @judge(closed, tree)
+  @counts.add_trace(verdict, ending)
+  if not verdict.keeps_trace() {
+    @decisions.remember(id, :dropped)
+    return none
+  }
+
+  shifts = Shifts.of(closed.spans, tree)
+  @decisions.remember(id, :kept(Box.of(shifts)))
+  Trace.assemble(closed, tree, shifts, verdict.reasons, verdict.usual)
+}
+
+// Judges a trace by the recent shapes and the learned times, and then adds its own to those.
+fn Assembler.judge(edit self, closed: Closed, tree: Tree) -> Verdict {
+  proved require are_in_order(closed.spans)
+  proved require Tree.of(closed.spans) returns _ and identical(tree, Tree.of(closed.spans))
+
+  spec before = old self
+  spec first_root = closed.spans[tree.roots[0]]
+
+  claim result.reasons.are_true_of(closed.spans, first_root, closed.ending, @settings)
+  claim result.is_routine == begins_routine_trace(first_root, @settings)
+  claim result.reasons.is_slow or is_under_its_limit(closed.spans, @settings)
+
+  // What's noted for the other claims is this trace, as it was judged.
+  claim @just_decided.last() is some(it)
+    and it.root == first_root
+    and it.sums_up(closed.spans)
+    and it.has_known_shape == has_known_shape(closed)
+    and @has_judged_only(it, before)
+
+  // The verdict says how it was judged.
+  claim @just_decided.last() is some(it)
+    and result.usual == it.usual
+    and result.reasons.is_outlier == is_outlier(it.root, it.usual, @settings)
+    and result.reasons.is_unusual == it.is_unusual_after(before.shapes.all, @settings)
+
   root = closed.spans[tree.roots[0]]
   is_routine = is_routine_root(root, @settings)
+  has_error = closed.spans.any(span => span.is_error)
   shape = if has_known_shape(closed) and not is_routine {
     some(shape_of(closed.spans, tree))
   } else {
@@ -380,31 +412,25 @@ fn Assembler.decide(edit self, id: TraceId, ending: Ending) -> Trace? {
   }
 
   sightings = if shape is some(it) { some(@shapes.record(it)) } else { none }
-  has_error = closed.spans.any(span => span.is_error)
   usual = @learned.observe(root, has_error, @settings)
+  reasons = Reasons.of(closed.spans, root, closed.ending, sightings, usual, @settings)
+
   spec decided = Decided { root, has_error, usual, has_known_shape: has_known_shape(closed), shape }
   @just_decided = proof_only(@just_decided + [decided])
   prove first_root_of(closed.spans) == tree.roots[0]
-  prove closed.spans.sorted((a, b) => a.comes_before(b))
-  prove decided.sums_up(closed.spans)
-
-  reasons = Reasons.of(closed.spans, root, ending, sightings, usual, @settings)
-  prove root.trace_id == id
-  prove decided.sums_up_its_trace(before, [])
-  if not reasons.are_enough(is_routine) {
-    prove is_under_its_limit(closed.spans, @settings)
-    @decisions.remember(id, :dropped)
-    @counts.traces_dropped += 1
-    if is_routine { @counts.routine_traces_dropped += 1 }
-    return none
-  }
-
-  shifts = Shifts.of(closed.spans, tree)
-  @decisions.remember(id, :kept(Box.of(shifts)))
-  @counts.traces_kept += 1
-  Trace.assemble(closed, tree, shifts, reasons, usual)
+  Verdict { reasons, usual, is_routine }
 }
 
 // A trace that was cut off partway has an accidental shape. Calling those unusual would flood the
 // storage just when the collector is overloaded.
 fn has_known_shape(closed: Closed) -> Bool { closed.is_whole or closed.ending == :quiet }
+
+fn Counts.add_trace(edit self, verdict: Verdict, ending: Ending) {
+  if ending is :too_large | :memory_pressure { @traces_forced_out += 1 }
+  if verdict.keeps_trace() {
+    @traces_kept += 1
+  } else {
+    @traces_dropped += 1
+    if verdict.is_routine { @routine_traces_dropped += 1 }
+  }
+}

@@ -3,7 +3,7 @@
 import sorted { SortedMap }
 import ./pending { Ending, Pending }
 import ./settings { Settings }
-import ./span { Span, TraceId }
+import ./span { Span, TraceId, are_in_order }
 
 pub type Buffer {
   pub readonly traces: Map<TraceId, Pending> = Map(),
@@ -20,7 +20,8 @@ pub type Buffer {
     every span in trace.spans { span.trace_id == id }
   }
 
-// A trace that has left the buffer.
+// A trace that has left the buffer. Its spans are sorted, so that no answer depends on which
+// happened to arrive first.
 pub data Closed { id: TraceId, spans: List<Span>, ending: Ending, is_whole: Bool }
 
 pub fn Buffer.new() -> Buffer {
@@ -101,7 +102,7 @@ pub fn Buffer.soonest(self) -> TraceId? {
 pub fn Buffer.close(edit self, id: TraceId, ending: Ending, settings: Settings) -> Closed {
   require @traces.has(id)
 
-  claim result.id == id and result.ending == ending and result.spans.all_distinct(span => span)
+  claim result.id == id and result.ending == ending and are_in_order(result.spans)
   claim every span: Span {
     result.spans.has(span) == (span.trace_id == id and (old self).holds(span))
   }
@@ -130,7 +131,7 @@ pub fn Buffer.close(edit self, id: TraceId, ending: Ending, settings: Settings) 
 
   _ = @deadlines.remove((trace.deadline(settings).0, id.high, id.low))
   is_whole = trace.is_whole()
-  Closed { id, spans: trace.into_spans(), ending, is_whole }
+  Closed { id, spans: trace.into_sorted_spans(), ending, is_whole }
 }
 
 // The index has each trace's deadline, and nothing else.

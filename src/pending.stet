@@ -1,7 +1,7 @@
 // One trace that's still collecting spans, and the rules for when it has to be decided.
 
 import ./settings { Settings }
-import ./span { Span, SpanId }
+import ./span { Span, SpanId, are_in_order }
 
 // The most that a trace and a span take besides their texts, which is when their tables are at
 // their emptiest. hosts/go/memory_test.go holds these against real memory.
@@ -86,11 +86,13 @@ pub fn Pending.deadline(self, settings: Settings) -> (Moment, Ending) {
   if quiet_at <= old_at { (quiet_at, :quiet) } else { (old_at, :too_old) }
 }
 
-pub fn Pending.into_spans(take self) -> List<Span> {
+pub fn Pending.into_sorted_spans(take self) -> List<Span> {
   claim every span: Span { result.has(span) == (old self).spans.has(span) }
-  claim result.all_distinct(span => span)
+  claim are_in_order(result)
 
-  (take @spans).into_list()
+  var spans = (take @spans).into_list()
+  spans.sort_with((a, b) => a.comes_before(b))
+  spans
 }
 
 pub spec fn has_every_parent(spans: [Span]) -> Bool {

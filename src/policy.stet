@@ -3,7 +3,7 @@
 import splitmix
 import ./pending { Ending }
 import ./settings { PerMillion, Settings }
-import ./span { Span, TraceId }
+import ./span { Span, TraceId, are_in_order }
 import ./tree { first_root_of }
 import ./window { Usual }
 
@@ -46,10 +46,15 @@ pub fn Reasons.of(
 }
 
 // Returns whether a trace with these reasons is kept. An error keeps even a routine one.
-pub fn Reasons.are_enough(self, is_routine: Bool) -> Bool {
+fn Reasons.are_enough(self, is_routine: Bool) -> Bool {
   if is_routine { return @is_failed or @is_slow }
   @is_failed or @is_slow or @is_unusual or @is_sampled or @is_outlier or @is_unfinished
 }
+
+// What judging a trace found. `usual` is what its time was judged by, if it was.
+pub data Verdict { reasons: Reasons, usual: Usual?, is_routine: Bool }
+
+pub fn Verdict.keeps_trace(self) -> Bool { @reasons.are_enough(@is_routine) }
 
 fn nanos(duration: Duration) -> i128 { i128(duration.micros()) * 1000 }
 
@@ -102,8 +107,7 @@ pub spec fn is_always_slow(span: Span, settings: Settings) -> Bool {
 pub spec fn is_under_its_limit(spans: [Span], settings: Settings) -> Bool {
   opaque
 
-  spans.all_distinct(span => span)
-    and spans.sorted((a, b) => a.comes_before(b))
+  are_in_order(spans)
     and first_root_of(spans) is some(root)
     and root < spans.size
     and every span in spans { not lasts(span, limit_for(spans[root], settings)) }

@@ -37,6 +37,11 @@ pub fn Span.comes_before(self, other: Span) -> Bool {
   @tie_breaker() < other.tie_breaker()
 }
 
+// No span is there twice, and each comes before the next.
+pub spec fn are_in_order(spans: [Span]) -> Bool {
+  spans.all_distinct(span => span) and spans.sorted((a, b) => a.comes_before(b))
+}
+
 fn Span.tie_breaker(self) -> (i128, Str, Str, Str, Bool, Bool, [u8]) {
   parent = @parent_id.map(id => i128(id)) else -1
   (parent, @service, @operation, @host, @is_error, @is_async, @payload)

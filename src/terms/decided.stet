@@ -46,10 +46,20 @@ spec fn Decided.sums_up_its_trace(self, before: Assembler, batch: [Span]) -> Boo
 spec fn Decided.sums_up(self, spans: [Span]) -> Bool {
   opaque
 
-  spans.all_distinct(span => span)
-    and spans.sorted((a, b) => a.comes_before(b))
+  are_in_order(spans)
     and first_root_of(spans) is some(at)
     and spans.get(at) == @root
     and (@shape is none or @shape == shape_of_spans(spans))
     and @has_error == any span in spans { span.is_error }
+}
+
+// This one trace has been judged since `before`. Its shape was recorded if that was due, and it was
+// judged by what had been learned, and then taught its time.
+spec fn Assembler.has_judged_only(self, it: Decided, before: Assembler) -> Bool {
+  @just_decided == before.just_decided + [it]
+    and it.has_shape_if_due(@settings)
+    and @shapes.all == before.shapes.all + shapes_in([it])
+    and judges(before.learned.records(), it.root, it.usual, @settings)
+    and @learned.records()
+      == after_trace(before.learned.records(), it.root, it.has_error, @settings)
 }
