@@ -13,10 +13,11 @@ import ./src/learned {
 }
 import ./src/node { Node }
 import ./src/pending { Ending, Pending }
-import ./src/policy { Reasons, Verdict, is_always_slow, is_outlier, is_sampled, is_under_its_limit }
-import ./src/routine { begins_routine_trace, is_routine_root, matches_an_entry }
+import ./src/policy { Reasons, Verdict, is_outlier, is_sampled }
+import ./src/routine { begins_routine_trace, is_listed_as_routine, is_routine_root }
 import ./src/settings { Settings }
 import ./src/shape { History, Shape, shape_of, shape_of_spans, sightings_in }
+import ./src/slow_limits { is_always_slow, is_under_its_limit }
 import ./src/span { Span, TraceId, are_in_order }
 import ./src/trace { Trace }
 import ./src/tree { Tree, first_root_of }
@@ -167,9 +168,7 @@ spec fn Assembler.has_decided_by_the_rules(
 export fn Assembler.list_learned(self) -> List<Listing> {
   claim records_in(result) == @learned.records() and are_possible(records_in(result), @settings)
   claim every it in result { is_usual_for(it.usual, it.times, @settings) }
-  claim every it in result {
-    not matches_an_entry(it.name.service, it.name.operation, @settings)
-  }
+  claim every it in result { not is_listed_as_routine(it.name, @settings) }
 
   @learned.list(@settings)
 }

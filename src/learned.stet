@@ -3,9 +3,11 @@
 part learning_rules, proofs/learned
 
 import sorted { Entry, SortedMap }
+import ./name { Name, is_covered_by, name_of }
 import ./pending { padded }
-import ./routine { begins_routine_trace, is_routine_operation, matches_an_entry }
+import ./routine { begins_routine_trace, is_listed_as_routine, is_routine_operation }
 import ./settings { Settings }
+import ./slow_limits { own_slow_limit }
 import ./span { Span }
 import ./window { Nanos, Usual, Window, is_usual_for, latest }
 
@@ -13,8 +15,6 @@ import ./window { Nanos, Usual, Window, is_usual_for, latest }
 // their tables are at their emptiest. test/live_memory.c holds these against real memory.
 const operation_overhead = 1024
 const time_bytes = 36
-
-pub data Name { service: Text, operation: Text }
 
 // What's been learned about one operation, as plain data. Its times are oldest first.
 pub data Listing { name: Name, times: List<Nanos>, usual: Usual? = none }
@@ -126,7 +126,7 @@ pub fn Learned.observe(edit self, root: Span, has_error: Bool, settings: Setting
 
   if not times_a_request(root) { return none }
 
-  name = Name { service: root.service, operation: root.operation }
+  name = Name.of(root)
   usual = @usual(name, settings)
   if not has_error { @teach(name, root.end - root.start, settings) }
   usual
@@ -163,8 +163,8 @@ fn Learned.teach(edit self, name: Name, time: Nanos, settings: Settings) {
 
 fn is_learnable(name: Name, settings: Settings) -> Bool {
   settings.learn_window > 0
-    and not is_routine_operation(name.service, name.operation, settings)
-    and settings.own_slow_limit(name.service, name.operation) is none
+    and not is_routine_operation(name, settings)
+    and own_slow_limit(name, settings) is none
 }
 
 fn Learned.remove(edit self, name: Name) -> Box<Operation>? {

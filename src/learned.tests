@@ -1,4 +1,5 @@
-import ./settings { RoutineOperation, SlowLimit }
+import ./samples { limit_on }
+import ./settings { SlowLimit }
 
 fn named(operation: Str) -> Name { Name { service: "web", operation } }
 
@@ -38,16 +39,13 @@ test "nothing is learned with no window or no memory" {
 }
 
 test "only the very operation that has a slow limit isn't learned" {
-  slow_limits: List<SlowLimit> = [
-    SlowLimit { service: "web", operation: "a", slow_after: 1s },
-    SlowLimit { service: "db", operation: "b", slow_after: 1s },
-  ]
+  slow_limits: List<SlowLimit> = [limit_on("web", "a", 1s), limit_on("db", "b", 1s)]
 
   expect taught_to(["a", "b"], Settings { slow_limits }) == [("b", 1)]
 }
 
 test "a routine operation isn't learned, and displaces no other" {
-  entry = RoutineOperation { service: each("web", ""), operation: "d" }
+  entry = Name { service: each("web", ""), operation: "d" }
   expect taught_to(["a", "b", "c", "d"], Settings { ..room_for_three, routine_operations: [entry] })
     == [("a", 1), ("b", 1), ("c", 1)]
 }

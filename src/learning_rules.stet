@@ -58,12 +58,9 @@ spec fn is_exempt(root: Span, settings: Settings) -> Bool {
 }
 
 spec fn is_never_learned(name: Name, settings: Settings) -> Bool {
-  if matches_an_entry(name.service, name.operation, settings) { return true }
-  settings.learn_window == 0
-    or any own in settings.slow_limits { own.covers(name.service, name.operation) }
+  if is_listed_as_routine(name, settings) { return true }
+  settings.learn_window == 0 or any own in settings.slow_limits { is_covered_by(name, own.name) }
 }
-
-spec fn name_of(root: Span) -> Name { Name { service: root.service, operation: root.operation } }
 
 spec fn times_of(records: [Record], name: Name) -> [Nanos] {
   at = records.find_where(it => it.name == name) else return []

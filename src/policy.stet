@@ -3,8 +3,8 @@
 import splitmix
 import ./pending { Ending }
 import ./settings { PerMillion, Settings }
-import ./span { Span, TraceId, are_in_order }
-import ./tree { first_root_of }
+import ./slow_limits { lasts, limit_for, slow_limit }
+import ./span { Span, TraceId }
 import ./window { Usual }
 
 // Every reason that applies to a trace.
@@ -58,16 +58,6 @@ pub fn Verdict.keeps_trace(self) -> Bool { @reasons.are_enough(@is_routine) }
 
 fn nanos(duration: Duration) -> i128 { i128(duration.micros()) * 1000 }
 
-fn slow_limit(root: Span, settings: Settings) -> Duration {
-  claim result == limit_for(root, settings)
-
-  // A limit that was set for a request only gives way to another that was.
-  spec covering = settings.slow_limits.filter(it => it.covers(root.service, root.operation))
-  claim covering.is_empty() or any it in covering { it.slow_after == result }
-
-  settings.own_slow_limit(root.service, root.operation) else settings.slow_after
-}
-
 // The id is hashed because some tracers count, or put the time in it. Changing the hash would make
 // old and new collectors disagree.
 pub fn is_sampled(id: TraceId, per_million: PerMillion) -> Bool {
@@ -95,37 +85,6 @@ pub spec fn is_outlier(root: Span, usual: Usual?, settings: Settings) -> Bool {
   opaque
 
   usual is some(it) and root.end - root.start - it.limit > settings.outlier_margin.micros() * 1000
-}
-
-// The span makes its trace slow, whichever root that has.
-pub spec fn is_always_slow(span: Span, settings: Settings) -> Bool {
-  lasts(span, settings.slow_after)
-    and every own in settings.slow_limits { lasts(span, own.slow_after) }
-}
-
-// These are a trace's spans in their order, and none reaches its first root's slow limit.
-pub spec fn is_under_its_limit(spans: [Span], settings: Settings) -> Bool {
-  opaque
-
-  are_in_order(spans)
-    and first_root_of(spans) is some(root)
-    and root < spans.size
-    and every span in spans { not lasts(span, limit_for(spans[root], settings)) }
-}
-
-spec fn lasts(span: Span, limit: Duration) -> Bool {
-  span.end - span.start >= limit.micros() * 1000
-}
-
-// The first limit that names the root's service and operation, or else the first that covers it, or
-// else the general one.
-spec fn limit_for(root: Span, settings: Settings) -> Duration {
-  limits = settings.slow_limits
-  named = limits.find_where(it => it.service == root.service and it.operation == root.operation)
-  match named else limits.find_where(it => it.covers(root.service, root.operation)) {
-    some(at) => limits[at].slow_after
-    none => settings.slow_after
-  }
 }
 
 // A collector with a higher rate keeps all that one with a lower rate does.

@@ -1,4 +1,4 @@
-import ./samples { call }
+import ./samples { call, limit_on }
 import ./settings { SlowLimit }
 
 const second = 1_000_000_000
@@ -28,9 +28,9 @@ test "a clock that's an hour off doesn't make a trace slow" {
 
 test "the root's operation may have a limit of its own" {
   limits: List<SlowLimit> = [
-    SlowLimit { service: "api", operation: "put", slow_after: 1ms },
-    SlowLimit { service: "api", operation: "get", slow_after: 60s },
-    SlowLimit { service: "api", operation: "get", slow_after: 1ms },
+    limit_on("api", "put", 1ms),
+    limit_on("api", "get", 60s),
+    limit_on("api", "get", 1ms),
   ]
 
   expect not judge(

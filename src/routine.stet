@@ -1,5 +1,6 @@
 // Says which traces and operations are routine, such as health checks.
 
+import ./name { Name, is_covered_by, name_of }
 import ./settings { Settings }
 import ./span { Span }
 
@@ -7,25 +8,21 @@ import ./span { Span }
 pub fn is_routine_root(root: Span, settings: Settings) -> Bool {
   claim result == begins_routine_trace(root, settings)
 
-  root.parent_id is none and is_routine_operation(root.service, root.operation, settings)
+  root.parent_id is none and is_routine_operation(Name.of(root), settings)
 }
 
-pub fn is_routine_operation(service: Str, operation: Str, settings: Settings) -> Bool {
-  claim result == matches_an_entry(service, operation, settings)
+pub fn is_routine_operation(name: Name, settings: Settings) -> Bool {
+  claim result == is_listed_as_routine(name, settings)
 
-  settings.routine_operations.any(
-    it => it.operation == operation and (it.service.is_empty() or it.service == service)
-  )
+  settings.routine_operations.any(entry => name.matches(entry))
 }
 
 pub spec fn begins_routine_trace(root: Span, settings: Settings) -> Bool {
-  root.parent_id is none and matches_an_entry(root.service, root.operation, settings)
+  root.parent_id is none and is_listed_as_routine(name_of(root), settings)
 }
 
-pub spec fn matches_an_entry(service: Str, operation: Str, settings: Settings) -> Bool {
+pub spec fn is_listed_as_routine(name: Name, settings: Settings) -> Bool {
   opaque
 
-  any entry in settings.routine_operations {
-    (entry.service == service or entry.service == "") and entry.operation == operation
-  }
+  any entry in settings.routine_operations { is_covered_by(name, entry) }
 }

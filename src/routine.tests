@@ -1,27 +1,29 @@
-import ./settings { RoutineOperation }
-
 fn listing(service: Str, operation: Str) -> Settings {
-  other = RoutineOperation { service: "db", operation: "ping" }
-  Settings { routine_operations: [other, RoutineOperation { service, operation }, other] }
+  other = Name { service: "db", operation: "ping" }
+  Settings { routine_operations: [other, Name { service, operation }, other] }
+}
+
+fn is_routine(service: Str, operation: Str, settings: Settings) -> Bool {
+  is_routine_operation(Name { service, operation }, settings)
 }
 
 test "no operation is routine by default" (service: Text, operation: Text) {
-  expect not is_routine_operation(service, operation, Settings {})
+  expect not is_routine(service, operation, Settings {})
 }
 
 test "both names have to match one entry exactly" {
   settings = listing("web", "GET /health")
-  expect is_routine_operation("web", "GET /health", settings)
+  expect is_routine("web", "GET /health", settings)
   for service in ["cart", "db", "Web", "we", "web ", ""] {
-    expect not is_routine_operation(service, "GET /health", settings)
+    expect not is_routine(service, "GET /health", settings)
   }
 
   for operation in ["GET /healthz", "get /health", "GET /", "ping", ""] {
-    expect not is_routine_operation("web", operation, settings)
+    expect not is_routine("web", operation, settings)
   }
 }
 
 test "an empty service matches every service, but an empty operation only itself" (name: Text) {
-  expect is_routine_operation(name, "GET /health", listing("", "GET /health"))
-  expect is_routine_operation("web", name, listing(each("web", ""), "")) == name.is_empty()
+  expect is_routine(name, "GET /health", listing("", "GET /health"))
+  expect is_routine("web", name, listing(each("web", ""), "")) == name.is_empty()
 }

@@ -1,13 +1,18 @@
 // Spans, settings and reasons for the other tests.
 
+import ./name { Name }
 import ./policy { Reasons }
-import ./settings { Settings }
+import ./settings { Settings, SlowLimit }
 import ./span { Span, TraceId }
 
 pub const ms = 1_000_000
 
 // With these, no trace is kept for its shape or for being in the sample.
 pub const strict = Settings { unusual_below: 0, sample_per_million: 0 }
+
+pub fn limit_on(service: Str, operation: Str, slow_after: Duration) -> SlowLimit {
+  SlowLimit { name: Name { service, operation }, slow_after }
+}
 
 pub const no_reason = Reasons {
   is_failed: false,

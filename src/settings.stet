@@ -1,20 +1,13 @@
 // The numbers that a collector can tune.
 
+import ./name { Name }
+
 pub type Wait = Duration where it >= 0s, "a wait can't be negative"
 pub type PerMillion = Int where 0 <= it <= 1_000_000, "a share must be from 0 to 1,000,000"
 pub type PerMille = Int where 0 <= it <= 1000, "a share must be from 0 to 1,000"
 
-// Replaces `slow_after` for the requests that begin with one operation. An empty service matches
-// every service.
-pub data SlowLimit { service: Text, operation: Text, slow_after: Wait }
-
-// The entry applies to this operation, though another may win.
-pub spec fn SlowLimit.covers(self, service: Str, operation: Str) -> Bool {
-  (@service == service or @service == "") and @operation == operation
-}
-
-// An operation such as a health check. An empty service matches every service.
-pub data RoutineOperation { service: Text, operation: Text }
+// Replaces `slow_after` for the requests that begin with an operation that matches the name.
+pub data SlowLimit { name: Name, slow_after: Wait }
 
 pub data Settings {
   // A trace that looks whole is decided once no new span has come for this long.
@@ -49,16 +42,5 @@ pub data Settings {
   max_learned_bytes: Size = 16 << 20,
   // A request that begins with one of these is kept only if it's failed or slow. Neither its shape
   // nor its time is learned.
-  routine_operations: List<RoutineOperation> = [],
-}
-
-// Returns the limit that `slow_limits` gives an operation, if any.
-pub fn Settings.own_slow_limit(self, service: Str, operation: Str) -> Duration? {
-  first = try @slow_limits.first_where(
-    it => (it.service == service or it.service.is_empty()) and it.operation == operation
-  )
-
-  if first.service == service { return first.slow_after }
-  named = @slow_limits.first_where(it => it.service == service and it.operation == operation)
-  named?.slow_after else first.slow_after
+  routine_operations: List<Name> = [],
 }

@@ -1,8 +1,9 @@
 // Runs the assembler beside a slow model of learning, which keeps one plain list and sorts it.
 
-import /src/learned { Listing, Name, bytes_for }
-import /src/samples { at_second, call, in_trace, strict }
-import /src/settings { RoutineOperation, Settings, SlowLimit }
+import /src/learned { Listing, bytes_for }
+import /src/name { Name }
+import /src/samples { at_second, call, in_trace, limit_on, strict }
+import /src/settings { Settings }
 import /src/span { Span }
 import /src/window { Usual }
 import /tracer { Assembler }
@@ -35,8 +36,8 @@ data Tuning {
 
 fn settings_of(it: Tuning) -> Settings {
   service = if it.is_limit_for_any_service { "" } else { "web" }
-  own = SlowLimit { service, operation: "put", slow_after: 1s }
-  routine = RoutineOperation { service: "", operation: "bget" }
+  own = limit_on(service, "put", 1s)
+  routine = Name { service: "", operation: "bget" }
   Settings {
     ..strict,
     max_bytes: if it.lets_traces_wait { 1 << 40 } else { 0 },

@@ -1,11 +1,12 @@
 // Requests that are slow for their operation. Times are in milliseconds.
 
-import /src/learned { Listing, Name, NegativeTime }
+import /src/learned { Listing, NegativeTime }
+import /src/name { Name }
 import /src/policy { Reasons }
 import /src/samples {
-  at_second, checkout, db_call, failed, in_trace, ms, no_reason, strict, web_request,
+  at_second, checkout, db_call, failed, in_trace, limit_on, ms, no_reason, strict, web_request,
 }
-import /src/settings { Settings, SlowLimit }
+import /src/settings { Settings }
 import /src/span { Span }
 import /src/trace { Trace }
 import /src/window { Usual }
@@ -106,7 +107,7 @@ test "an outlier that memory forces out in pieces is kept, and teaches" {
 }
 
 test "an operation with a slow limit of its own is never learned or judged" {
-  own = SlowLimit { service: "web", operation: "checkout", slow_after: 100ms }
+  own = limit_on("web", "checkout", 100ms)
   var assembler = after_five(Settings { ..small, slow_limits: [own] })
   expect assembler.flush_one([checkout(99)]) == []
   expect assembler.flush_one([checkout(100)]) == [(Reasons { ..no_reason, is_slow: true }, none)]

@@ -1,15 +1,18 @@
 // Health checks, which are only stored if they fail or are slow. Times are in milliseconds.
 
-import /src/learned { Listing, Name }
+import /src/learned { Listing }
+import /src/name { Name }
 import /src/policy { Reasons }
-import /src/samples { at_second, checkout, db_call, failed, health_check, in_trace, ms, no_reason }
-import /src/settings { RoutineOperation, Settings, SlowLimit }
+import /src/samples {
+  at_second, checkout, db_call, failed, health_check, in_trace, limit_on, ms, no_reason,
+}
+import /src/settings { Settings }
 import /src/span { Span }
 import /src/window { Usual }
 import /tracer { Assembler }
 import ./helpers { send, send_each }
 
-const health = RoutineOperation { service: "web", operation: "GET /health" }
+const health = Name { service: "web", operation: "GET /health" }
 const with_entry = Settings { routine_operations: [health], sample_per_million: 0 }
 const without_entry = Settings { sample_per_million: 0 }
 
@@ -33,7 +36,7 @@ test "checks are dropped and counted, and nothing is learned of them" {
 }
 
 test "a check that reaches its slow limit is kept with its late spans, and teaches nothing" {
-  own = SlowLimit { service: "web", operation: "GET /health", slow_after: 100ms }
+  own = limit_on("web", "GET /health", 100ms)
   (settings, limit) = each((with_entry, 1000), (Settings { ..with_entry, slow_limits: [own] }, 100))
   var assembler = Assembler.new(settings)
   expect send(edit assembler, [health_check(limit - 1)]) == []
@@ -83,7 +86,7 @@ test "names match exactly, except that an empty service matches every service" {
   var assembler = Assembler.new(with_entry)
   expect send_each(edit assembler, requests) == [unusual, unusual, unusual, none]
 
-  anywhere = RoutineOperation { ..health, service: "" }
+  anywhere = Name { ..health, service: "" }
   assembler = Assembler.new(Settings { ..with_entry, routine_operations: [anywhere] })
   expect send_each(edit assembler, requests) == [none, unusual, unusual, none]
 }

@@ -1,8 +1,9 @@
 // Runs the assembler beside one that has no routine operations, and is never sent a routine trace.
 
+import /src/name { Name }
 import /src/policy { Reasons, is_sampled }
 import /src/samples { at_second, call, in_trace, no_reason }
-import /src/settings { RoutineOperation, Settings }
+import /src/settings { Settings }
 import /src/span { Span }
 import /tracer { Assembler }
 
@@ -29,7 +30,7 @@ fn settings_of(it: Tuning, entries: [Named]) -> Settings {
     learn_after: 1,
     outlier_margin: 0s,
     max_learned_bytes: 1500 * it.room_to_learn,
-    routine_operations: entries.map(entry => RoutineOperation {
+    routine_operations: entries.map(entry => Name {
       service: services[entry.service],
       operation: entry.operation.name,
     }),

@@ -1,11 +1,13 @@
 // Which limit makes a request slow. Times are in milliseconds, except in the drawn requests.
 
-import /src/learned { Listing, Name }
+import /src/learned { Listing }
+import /src/name { Name }
 import /src/policy { Reasons }
 import /src/samples {
-  Service, at_second, call, checkout, health_check, ms, no_reason, strict, timed, web_request,
+  Service, at_second, call, checkout, health_check, limit_on, ms, no_reason, strict, timed,
+  web_request,
 }
-import /src/settings { RoutineOperation, Settings, SlowLimit }
+import /src/settings { Settings, SlowLimit }
 import /src/span { Span }
 import /tracer { Assembler }
 import ./helpers { send_each }
@@ -13,10 +15,8 @@ import ./helpers { send_each }
 const slow = Reasons { ..no_reason, is_slow: true }
 
 test "a request that reaches its own slow limit is kept, though a call seems to start before it" {
-  var assembler = Assembler.new(Settings {
-    ..strict,
-    slow_limits: [SlowLimit { service: "web", operation: "checkout", slow_after: 100ms }],
-  })
+  var assembler =
+    Assembler.new(Settings { ..strict, slow_limits: [limit_on("web", "checkout", 100ms)] })
 
   took = each(150, 100, 99)
   root = Span { ..timed(1, 0, "web", 0, took), operation: "checkout" }
@@ -28,15 +28,12 @@ test "a request that reaches its own slow limit is kept, though a call seems to 
 }
 
 test "a slow limit with an empty service covers each service that has none of its own" {
-  anywhere = RoutineOperation { service: "", operation: "GET /health" }
-  entries: List<RoutineOperation> = each([anywhere], [])
+  anywhere = Name { service: "", operation: "GET /health" }
+  entries: List<Name> = each([anywhere], [])
   var assembler = Assembler.new(Settings {
     ..strict,
     routine_operations: entries,
-    slow_limits: [
-      SlowLimit { service: "", operation: "GET /health", slow_after: 100ms },
-      SlowLimit { service: "cart", operation: "GET /health", slow_after: 300ms },
-    ],
+    slow_limits: [limit_on("", "GET /health", 100ms), limit_on("cart", "GET /health", 300ms)],
   })
 
   expect send_each(edit assembler, [health_check(99), health_check(100)]) == [none, slow]
@@ -49,7 +46,7 @@ test "a slow limit with an empty service covers each service that has none of it
 }
 
 test "a slow limit with an empty operation covers only operations with an empty name" {
-  unnamed = SlowLimit { service: "", operation: "", slow_after: 100ms }
+  unnamed = limit_on("", "", 100ms)
   var assembler = Assembler.new(Settings { ..strict, slow_limits: [unnamed] })
   expect send_each(edit assembler, [web_request("", 100), checkout(500)]) == [slow, none]
   expect assembler.list_learned()
@@ -72,18 +69,14 @@ test "a trace is kept exactly if a span reaches its first root's own limit" (
 ) {
   var slow_after = Int(limits[0]) * 1us, slow_limits = List<SlowLimit>()
   for it in [Service.cart, :stock, :bank] {
-    slow_limits.push(SlowLimit {
-      service: it.name,
-      operation: "get",
-      slow_after: Int(limits[Int(it)]) * 1us,
-    })
+    slow_limits.push(limit_on(it.name, "get", Int(limits[Int(it)]) * 1us))
   }
 
   // The api's limit may come from an entry for every service instead, wherever that's listed.
   if empty_service_at is some(at) {
-    slow_limits.insert(Int(at), SlowLimit { service: "", operation: "get", slow_after })
-    slow_limits.insert(0, SlowLimit { service: "", operation: "put", slow_after: 0s })
-    slow_limits.push(SlowLimit { service: "", operation: "get", slow_after: 0s })
+    slow_limits.insert(Int(at), limit_on("", "get", slow_after))
+    slow_limits.insert(0, limit_on("", "put", 0s))
+    slow_limits.push(limit_on("", "get", 0s))
     slow_after = 1h
   }
 

@@ -67,6 +67,10 @@ func (a *arena) text(text string) C.tracer_Text {
 	return C.tracer_Text{data: (*C.char)(store(a, text)), size: C.size_t(len(text))}
 }
 
+func (a *arena) name(service, operation string) C.tracer_Name {
+	return C.tracer_Name{service: a.text(service), operation: a.text(operation)}
+}
+
 func (a *arena) spans(spans []Span) C.tracer_SpanSlice {
 	items := reserve[C.tracer_Span](a, len(spans))
 	for i := range spans {
@@ -100,7 +104,7 @@ func (a *arena) listings(list []Listing) C.tracer_ListingSlice {
 		for j, took := range listing.Times {
 			times[j] = C.int64_t(took)
 		}
-		items[i].name = C.tracer_Name{service: a.text(listing.Service), operation: a.text(listing.Operation)}
+		items[i].name = a.name(listing.Service, listing.Operation)
 		items[i].times.data, items[i].times.size = unsafe.SliceData(times), C.size_t(len(times))
 	}
 	return C.tracer_ListingSlice{data: unsafe.SliceData(items), size: C.size_t(len(items))}
@@ -110,14 +114,13 @@ func (a *arena) settings(s Settings) C.tracer_Settings {
 	limits := reserve[C.tracer_SlowLimit](a, len(s.SlowLimits))
 	for i, limit := range s.SlowLimits {
 		limits[i] = C.tracer_SlowLimit{
-			service:    a.text(limit.Service),
-			operation:  a.text(limit.Operation),
+			name:       a.name(limit.Service, limit.Operation),
 			slow_after: C.tracer_Duration(limit.SlowAfter.Microseconds()),
 		}
 	}
-	routine := reserve[C.tracer_RoutineOperation](a, len(s.RoutineOperations))
+	routine := reserve[C.tracer_Name](a, len(s.RoutineOperations))
 	for i, entry := range s.RoutineOperations {
-		routine[i] = C.tracer_RoutineOperation{service: a.text(entry.Service), operation: a.text(entry.Operation)}
+		routine[i] = a.name(entry.Service, entry.Operation)
 	}
 	result := C.tracer_Settings{
 		quiet_after:        C.tracer_Duration(s.QuietAfter.Microseconds()),
