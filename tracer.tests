@@ -1,3 +1,4 @@
+import ./src/memory { decision_overhead }
 import ./src/samples {
   Call, Service, Tangle, at_second, call, failed, in_trace, request, strict, tangled, trace_id,
 }
@@ -86,11 +87,8 @@ test "once a decision is forgotten, a late span starts a new trace" {
 }
 
 test "with room for three decisions, late spans follow the last three" {
-  var assembler = Assembler.new(Settings {
-    ..strict,
-    max_bytes: 0,
-    max_decision_bytes: 3 * decisions.bytes_for(:dropped),
-  })
+  var assembler =
+    Assembler.new(Settings { ..strict, max_bytes: 0, max_decision_bytes: 3 * decision_overhead })
 
   for low in [u64(5), 1, 4, 2, 3] { _ = assembler.push_at(0, [in_trace(low, call(1, 0))]) }
 

@@ -1,6 +1,7 @@
 // Holds the undecided traces, and gives each up when its time comes or memory runs short.
 
 import sorted { SortedMap }
+import ./memory { Peak }
 import ./pending { Ending, Pending }
 import ./settings { Settings }
 import ./span { Span, TraceId, are_in_order }
@@ -11,8 +12,7 @@ pub type Buffer {
   // Each trace's deadline and the halves of its id. Every call must pass the same settings. It's a
   // map because a SortedSet has no claims.
   deadlines: SortedMap<(Moment, u64, u64), ()> = SortedMap.new(),
-  // The most traces that the table has held since it was last shrunk.
-  peak: Size = 0,
+  peak: Peak = Peak.new(),
 }
   claim @bytes == @traces.values().sum(trace => trace.bytes)
   claim @deadlines.is_valid()
@@ -119,15 +119,10 @@ pub fn Buffer.close(edit self, id: TraceId, ending: Ending, settings: Settings) 
 
   claim if (old self).has_deadlines(settings) { @has_deadlines(settings) }
 
-  @peak = max(@peak, @traces.size)
+  @peak.note(@traces.size)
   trace = @traces.swap_remove(id) else panic("the trace is required to be there")
   @bytes -= trace.bytes
-
-  // A trace's estimate only pays for so much empty table.
-  if @traces.size < @peak - @peak / 4 {
-    @traces.shrink_to_fit()
-    @peak = @traces.size
-  }
+  if @peak.shrinks_to(@traces.size, :traces) { @traces.shrink_to_fit() }
 
   _ = @deadlines.remove((trace.deadline(settings).0, id.high, id.low))
   is_whole = trace.is_whole()

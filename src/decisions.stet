@@ -1,11 +1,8 @@
 // Remembers what was decided about recent traces, for their late spans to follow.
 
 import ./clocks { Shifts }
+import ./memory { Peak, decision_overhead, shifts_bytes }
 import ./span { TraceId }
-
-// The most that a decision takes, and each clock of a kept trace besides its name.
-const decision_overhead = 120
-const clock_overhead = 192
 
 // A kept trace's shifts are remembered too, so that its late spans line up with what was stored.
 pub type Decision = dropped | kept(Box<Shifts>)
@@ -14,18 +11,14 @@ pub type Decisions {
   pub readonly by_trace: Map<TraceId, Decision> = Map(),
   pub readonly bytes: Int = 0,
   oldest_first: Deque<TraceId> = Deque(),
-  // The most decisions that the tables have held since they were last shrunk.
-  peak: Size = 0,
+  peak: Peak = Peak.new(),
 }
-  claim @bytes == @by_trace.values().sum(decision => bytes_for(decision))
+  claim @bytes == @by_trace.values().sum(decision => decision.bytes())
   claim @oldest_first.items().all_distinct(id => id)
   claim every id: TraceId { @oldest_first.items().has(id) == @by_trace.has(id) }
 
-pub fn bytes_for(decision: Decision) -> Int {
-  :kept(shifts) = decision else return decision_overhead
-  var bytes = decision_overhead + clock_overhead
-  for name, _ in shifts.by_clock { bytes += clock_overhead + name.size }
-  bytes
+pub fn Decision.bytes(self) -> Int {
+  if self is :kept(shifts) { decision_overhead + shifts_bytes(shifts) } else { decision_overhead }
 }
 
 pub fn Decisions.new() -> Decisions {
@@ -44,7 +37,7 @@ pub fn Decisions.remember(edit self, id: TraceId, take decision: Decision) {
     other == id or identical(@by_trace.get(other), (old @by_trace).get(other))
   }
 
-  @bytes += bytes_for(decision)
+  @bytes += decision.bytes()
   @by_trace[id] = decision
   @oldest_first.push_back(id)
 }
@@ -59,21 +52,19 @@ pub fn Decisions.trim(edit self, max_bytes: Size) {
 
   if @bytes <= max_bytes { return }
 
-  @peak = max(@peak, @by_trace.size)
+  @peak.note(@by_trace.size)
   while @bytes > max_bytes {
     invariant @has_newest_of((old self).ledger(), max_bytes)
 
     oldest = @oldest_first.pop_front() else panic("every decision is in the queue")
     decision = @by_trace.swap_remove(oldest) else panic("the queue has each decision once")
-    @bytes -= bytes_for(decision)
+    @bytes -= decision.bytes()
   }
 
-  // A decision's estimate only pays for so much empty table. There's more after a burst, or when
-  // small decisions give way to large ones.
-  if @by_trace.size < @peak - @peak / 16 {
+  // The tables empty after a burst, or when small decisions give way to large ones.
+  if @peak.shrinks_to(@by_trace.size, :decisions) {
     @by_trace.shrink_to_fit()
     @oldest_first.shrink_to_fit()
-    @peak = @by_trace.size
   }
 }
 
@@ -98,7 +89,7 @@ pub spec fn Decisions.has_newest_of(self, all: Ledger, max_bytes: Int) -> Bool {
     and @is_part_of(all)
     and if forgotten > 0 {
       all.by_trace.get(all.oldest_first[forgotten - 1]) is some(last)
-        and @bytes + bytes_for(last) > max_bytes
+        and @bytes + last.bytes() > max_bytes
     }
 }
 

@@ -3,18 +3,13 @@
 part learning_rules, proofs/learned
 
 import sorted { Entry, SortedMap }
+import ./memory { Peak, operation_bytes, time_bytes }
 import ./name { Name, is_covered_by, name_of }
-import ./pending { padded }
 import ./routine { begins_routine_trace, is_listed_as_routine, is_routine_operation }
 import ./settings { Settings }
 import ./slow_limits { own_slow_limit }
 import ./span { Span }
 import ./window { Nanos, Usual, Window, is_usual_for, latest }
-
-// The most that an operation takes besides its names and times, and that a time takes. That's when
-// their tables are at their emptiest. test/live_memory.c holds these against real memory.
-const operation_overhead = 1024
-const time_bytes = 36
 
 // What's been learned about one operation, as plain data. Its times are oldest first.
 pub data Listing { name: Name, times: List<Nanos>, usual: Usual? = none }
@@ -30,8 +25,7 @@ pub type Learned {
   by_turn: SortedMap<Int, Box<Operation>> = SortedMap.new(),
   turns: Map<Name, Int> = Map(),
   next_turn: Int = 0,
-  // The most operations that `turns` has held since it was last shrunk.
-  peak: Size = 0,
+  peak: Peak = Peak.new(),
 }
   claim @by_turn.is_valid()
     and @bytes == total_bytes(@by_turn.entries().map(entry => entry.value.record()))
@@ -40,17 +34,10 @@ pub type Learned {
   }
   claim every name, turn in @turns { @by_turn.get(turn) is some(it) and it.name == name }
 
-// This mustn't depend on anything that a listing leaves out, or a restart would change what's
-// forgotten. The names are held twice.
-pub fn bytes_for(name: Name, times: Size) -> Int {
-  names = padded(name.service.size) + padded(name.operation.size)
-  operation_overhead + 2 * names + times * time_bytes
-}
-
 fn Operation.bytes(self) -> Int {
   claim result == @record().bytes()
 
-  bytes_for(@name, @window.size())
+  operation_bytes(@name, @window.size())
 }
 
 spec fn Operation.record(self) -> Record { Record { name: @name, times: @window.times() } }
@@ -153,12 +140,8 @@ fn Learned.teach(edit self, name: Name, time: Nanos, settings: Settings) {
     @add(operation)
   }
 
-  // An operation's estimate only pays for so much empty table.
-  @peak = max(@peak, @turns.size)
-  if @turns.size < @peak - @peak / 4 {
-    @turns.shrink_to_fit()
-    @peak = @turns.size
-  }
+  @peak.note(@turns.size)
+  if @peak.shrinks_to(@turns.size, :operations) { @turns.shrink_to_fit() }
 }
 
 fn is_learnable(name: Name, settings: Settings) -> Bool {

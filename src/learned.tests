@@ -10,7 +10,10 @@ fn taught_to(operations: List<Text>, settings: Settings) -> List<(Text, Int)> {
   learned.list(settings).map(it => (copy it.name.operation, Int(it.times.size)))
 }
 
-const room_for_three = Settings { learn_window: 1, max_learned_bytes: 3 * bytes_for(named("a"), 1) }
+const room_for_three = Settings {
+  learn_window: 1,
+  max_learned_bytes: 3 * operation_bytes(named("a"), 1),
+}
 
 test "the operation that was last taught longest ago is forgotten first" {
   expect taught_to(["a", "b", "c", "a"], room_for_three) == [("b", 1), ("c", 1), ("a", 1)]
@@ -27,7 +30,7 @@ test "an operation whose name can't fit displaces no other" {
 }
 
 test "an operation that outgrows the limit is forgotten whole, and starts again" {
-  settings = Settings { max_learned_bytes: bytes_for(named("a"), 2) }
+  settings = Settings { max_learned_bytes: operation_bytes(named("a"), 2) }
   expect taught_to(["a", "a"], settings) == [("a", 2)]
   expect taught_to(["a", "a", "a"], settings) == []
   expect taught_to(["a", "a", "a", "a"], settings) == [("a", 1)]

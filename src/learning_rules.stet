@@ -80,7 +80,7 @@ spec fn newest_within(records: [Record], room: Int) -> [Record] {
   newest_within(records[1..], room)
 }
 
-spec fn Record.bytes(self) -> Int { bytes_for(@name, 0) + @times.size * time_bytes }
+spec fn Record.bytes(self) -> Int { operation_bytes(@name, 0) + @times.size * time_bytes }
 
 spec fn total_bytes(records: [Record]) -> Int { records.sum(it => it.bytes()) }
 

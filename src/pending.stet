@@ -1,12 +1,8 @@
 // One trace that's still collecting spans, and the rules for when it has to be decided.
 
+import ./memory { span_bytes, trace_overhead }
 import ./settings { Settings }
 import ./span { Span, SpanId, are_in_order }
-
-// The most that a trace and a span take besides their texts, which is when their tables are at
-// their emptiest. hosts/go/memory_test.go holds these against real memory.
-const trace_overhead = 1280
-const span_overhead = 600
 
 // The earliest Moment there is, since a time's arithmetic stops at the end of its range.
 const at_once = Moment.epoch() - Duration.from_ms(Int.max_value())
@@ -23,21 +19,13 @@ pub type Pending {
   pub readonly first_seen: Moment,
   pub readonly last_seen: Moment,
 }
-  claim @bytes == trace_overhead + @spans.keys().sum(span => bytes_for(span))
+  claim @bytes == trace_overhead + @spans.keys().sum(span => span_bytes(span))
   claim every id: SpanId {
     @ids.has(id) == any span in @spans { span.id == id }
   }
   claim every id: SpanId {
     @awaited.has(id) == (not @ids.has(id) and any span in @spans { span.parent_id == id })
   }
-
-pub fn bytes_for(span: Span) -> Int {
-  names = padded(span.service.size) + padded(span.operation.size) + padded(span.host.size)
-  span_overhead + names + padded(span.payload.size)
-}
-
-// The allocator rounds a small block up by as much as half, and a very large one to whole pages.
-pub fn padded(size: Size) -> Int { size + min(size / 2, 256) + size / 32 }
 
 pub fn Pending.new(now: Moment) -> Pending {
   claim result.spans.is_empty() and result.first_seen == now and result.last_seen == now
@@ -55,7 +43,7 @@ pub fn Pending.add(edit self, take span: Span, now: Moment) -> Bool {
   claim @last_seen
     == if (old @spans).has(old span) { old @last_seen } else { max(old @last_seen, now) }
 
-  (id, parent_id, bytes) = (span.id, span.parent_id, bytes_for(span))
+  (id, parent_id, bytes) = (span.id, span.parent_id, span_bytes(span))
   if not @spans.put(span) { return false }
 
   @bytes += bytes

@@ -1,6 +1,7 @@
 // Runs the assembler beside a slow model of learning, which keeps one plain list and sorts it.
 
-import /src/learned { Listing, bytes_for }
+import /src/learned { Listing }
+import /src/memory { operation_bytes }
 import /src/name { Name }
 import /src/samples { at_second, call, in_trace, limit_on, strict }
 import /src/settings { Settings }
@@ -47,7 +48,7 @@ fn settings_of(it: Tuning) -> Settings {
     learn_after: it.after,
     limit_per_mille: it.per_mille % 1001,
     outlier_margin: (it.margin % 3) * 1us,
-    max_learned_bytes: it.room.map(((count, times)) => count * bytes_for(names[0], times))
+    max_learned_bytes: it.room.map(((count, times)) => count * operation_bytes(names[0], times))
       else (1 << 40),
   }
 }
@@ -86,7 +87,7 @@ fn decide(edit model: List<Listing>, sent: Sent, trace: Int, settings: Settings)
   if not is_failed and not has_own_limit and not is_routine and settings.learn_window > 0 {
     latest = copy (times + [time]).last_items(settings.learn_window)
     model.retain(it => it.name != name)
-    if bytes_for(name, latest.size) <= settings.max_learned_bytes {
+    if operation_bytes(name, latest.size) <= settings.max_learned_bytes {
       model.push(Listing { name, times: latest, usual: usual_of(latest, settings) })
     }
 
@@ -97,7 +98,9 @@ fn decide(edit model: List<Listing>, sent: Sent, trace: Int, settings: Settings)
   if is_failed or is_outlier { Kept { trace, is_outlier, usual } } else { none }
 }
 
-fn bytes_of(model: List<Listing>) -> Int { model.sum(it => bytes_for(it.name, it.times.size)) }
+fn bytes_of(model: List<Listing>) -> Int {
+  model.sum(it => operation_bytes(it.name, it.times.size))
+}
 
 // The model never restarts, so a restart that changed anything would show.
 test "learning agrees with the model, however often the assembler is restarted" (

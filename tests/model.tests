@@ -1,6 +1,7 @@
 // Runs the assembler beside a slow model that keeps one plain list of spans and scans it.
 
-import /src/pending { Ending, Pending, bytes_for }
+import /src/memory { span_bytes, trace_overhead }
+import /src/pending { Ending }
 import /src/samples { at_second, call, in_trace, strict }
 import /src/settings { Settings }
 import /src/span { Span }
@@ -113,7 +114,7 @@ test "the assembler agrees with the model" (steps: List<Step>, has_memory: Bool,
     give_up_after: give_up_after * 1s,
     max_age: max_age * 1s,
     max_bytes: if has_memory { 1 << 40 } else { 0 },
-    max_trace_bytes: Pending.new(at_second(0)).bytes + max_spans * bytes_for(call(1, 0)),
+    max_trace_bytes: trace_overhead + max_spans * span_bytes(call(1, 0)),
     slow_after: 1us,
   })
 

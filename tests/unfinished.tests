@@ -1,6 +1,6 @@
 // Requests that are too large or too old to wait for. Times are in milliseconds.
 
-import /src/pending
+import /src/memory { span_bytes }
 import /src/policy { Reasons }
 import /src/samples { at_second, call, failed, ms, no_reason, strict, timed }
 import /src/settings { Settings }
@@ -24,7 +24,7 @@ test "a request that fails after 30,000 calls is stored, with each span once" {
 
   var assembler = Assembler.new(strict), stored = List<Span>()
   for second, batch in batches {
-    bytes = assembler.stats().waiting_bytes + batch.sum(span => pending.bytes_for(span))
+    bytes = assembler.stats().waiting_bytes + batch.sum(span => span_bytes(span))
     output = assembler.push(batch, at_second(second))
     expect output.kept.map(it => (it.reasons, it.ending, it.is_whole))
       == if bytes > strict.max_trace_bytes { [(unfinished, :too_large, false)] } else { [] }
