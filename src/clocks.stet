@@ -14,43 +14,32 @@ pub data Shifts { by_clock: Map<Text, i128> = Map() }
 
 pub data Interval { start: UnixNanos, end: UnixNanos }
 
-// What some of a trace's calls say about its first `clock_count` clocks.
-data Evidence { gaps: [Gap], clock_count: Size }
+// A trace's clocks, by number. They're placed in the order of their numbers.
+data Clocks { numbers: Map<Str, Size>, of_span: List<Size> }
+
+// What some of a trace's calls say about its first `clock_count` clocks. `slack` is how far a call
+// may seem to stick out because times were rounded.
+data Evidence { gaps: List<Gap>, clock_count: Size, slack: i128 }
 
 pub fn Shifts.of(spans: [Span], tree: Tree) -> Shifts {
   claim result.are_for(spans)
 
-  // Clocks are placed in the order of their numbers, so the request's own come first. A piece that
-  // calls nothing says nothing about any clock, and mustn't give one its number.
+  // The request's own clocks come first. A piece that calls nothing says nothing about any clock,
+  // and mustn't give one its number.
   own = walk_down(tree.roots.first_items(1), tree.children)
   piece_roots = tree.roots.filter(root => root != own[0] and not tree.children[root].is_empty())
   pieces = walk_down(piece_roots, tree.children)
+  clocks = Clocks.of(spans, own + pieces)
 
-  var names = Map<Str, Size>(), clock_of = List.filled(spans.size, Size(0))
-  for at in own + pieces {
-    invariant every name, _ in names { has_clock(spans, name) }
-
-    clock_of[at] = names.get_or_insert(spans[at].clock(), names.size)
-  }
-
-  // Allowing for more rounding than any span lasted would hide all of a short trace's skew.
-  slack = min(spans.map(span => span.duration()).max() else 0, max_rounding_nanos)
-  own_gaps = find_gaps(own, spans, tree, clock_of, slack)
-  gaps = own_gaps + find_gaps(pieces, spans, tree, clock_of, slack)
-  all = Evidence { gaps, clock_count: names.size }
+  slack = slack_for(spans)
   shifts = solve(
-    all,
-    Evidence { gaps: own_gaps, clock_count: own.map(at => clock_of[at] + 1).max() else 0 },
-    slack,
+    Evidence.of(own, spans, tree, clocks, slack),
+    Evidence.of(pieces, spans, tree, clocks, slack),
   )
 
-  // The clocks that move may well agree with each other, and one shift keeps their calls in order.
-  shared = all.shared_shift(shifts, slack)
-
   var by_clock = Map<Text, i128>()
-  for name, clock in names {
-    shift = if shifts[clock] == 0 { 0 } else { shared else shifts[clock] }
-    if shift != 0 { by_clock[name] = shift }
+  for name, clock in clocks.numbers {
+    if shifts[clock] != 0 { by_clock[name] = shifts[clock] }
   }
 
   Shifts { by_clock }
@@ -69,19 +58,40 @@ fn moved(span: Span, shift: i128) -> Interval? {
   Interval { start: try span.start.checked_add(nanos), end: try span.end.checked_add(nanos) }
 }
 
-fn find_gaps(
+// Numbers the clocks of the spans at these positions, in this order.
+fn Clocks.of(spans: [Span], order: [Size]) -> Clocks {
+  claim every name, _ in result.numbers { has_clock(spans, name) }
+
+  var numbers = Map<Str, Size>(), of_span = List.filled(spans.size, Size(0))
+  for at in order {
+    invariant every name, _ in numbers { has_clock(spans, name) }
+
+    of_span[at] = numbers.get_or_insert(spans[at].clock(), numbers.size)
+  }
+
+  Clocks { numbers, of_span }
+}
+
+// Allowing for more rounding than any span lasted would hide all of a short trace's skew.
+fn slack_for(spans: [Span]) -> i128 {
+  min(spans.map(span => span.duration()).max() else 0, max_rounding_nanos)
+}
+
+// Gathers what the calls of the spans at these positions say.
+fn Evidence.of(
   callers: [Size],
   spans: [Span],
   tree: Tree,
-  clock_of: [Size],
+  clocks: Clocks,
   slack: i128,
-) -> List<Gap> {
-  var gaps = List<Gap>()
+) -> Evidence {
+  var gaps = List<Gap>(), clock_count = Size(0)
   for above in callers {
+    clock_count = max(clock_count, clocks.of_span[above] + 1)
     for below in tree.children[above] {
       parent = spans[above]
       child = spans[below]
-      (caller, callee) = (clock_of[above], clock_of[below])
+      (caller, callee) = (clocks.of_span[above], clocks.of_span[below])
       if caller == callee or not is_evidence(parent) or not is_evidence(child) { continue }
 
       gaps.push(Gap { earlier: caller, later: callee, nanos: i128(parent.start) - child.start })
@@ -91,7 +101,7 @@ fn find_gaps(
     }
   }
 
-  gaps
+  Evidence { gaps, clock_count, slack }
 }
 
 // A time that was never set, or a clock that was set back, would drag every span of its machine.
@@ -100,59 +110,79 @@ fn is_evidence(span: Span) -> Bool { 0 < span.start <= span.end }
 // Returns the last of the child's times that can't have come after the parent's end, if any.
 fn last_time_inside(parent: Span, child: Span, slack: i128) -> UnixNanos? {
   if child.is_async { return none }
-
-  // A caller that timed out leaves its callee running, and that isn't skew. But under a caller that
-  // succeeded, a call may only seem longer, by the rounding at its two ends.
-  excess = child.duration() - parent.duration()
-  runs_on = parent.start <= child.start <= parent.end < child.end
-  gave_up = if parent.is_error {
-    excess > 0 or not child.is_error or runs_on
-  } else {
-    excess > 2 * slack
-  }
-
-  if gave_up { child.start } else { child.end }
+  if may_outlive(child, parent, slack) { child.start } else { child.end }
 }
 
-// Makes all the calls fit if they can, or else guesses. `own` is from the first root's tree alone.
-fn solve(all: Evidence, own: Evidence, slack: i128) -> List<i128> {
-  if all.fit(slack) is some(shifts) { return shifts }
+// A caller that gives up leaves its callee running, and that isn't skew.
+fn may_outlive(child: Span, parent: Span, slack: i128) -> Bool {
+  excess = child.duration() - parent.duration()
 
-  guess = all.estimate([])
-  if own.gaps.size == all.gaps.size { return guess }
+  // Under a caller that succeeded, only a longer call shows that it gave up. But a call may just
+  // seem longer, by the rounding at its two ends.
+  if not parent.is_error { return excess > 2 * slack }
+
+  // A caller that failed may have timed out. It did if the call is longer than it is.
+  if excess > 0 { return true }
+
+  // A call that succeeded didn't make its caller fail, so it may have been left running.
+  if not child.is_error { return true }
+
+  // One that failed may have ended its caller, unless the times as pushed show it running on.
+  parent.start <= child.start <= parent.end < child.end
+}
+
+// Returns each clock's shift. `own` is from the first root's tree, and `pieces` from the others.
+fn solve(own: Evidence, pieces: Evidence) -> List<i128> {
+  all = own.joined(pieces)
+  separate = all.fit() else guess(all, own)
+
+  // The clocks that move may well agree with each other, and one shift keeps their calls in order.
+  shared = all.shift_to_share(separate) else return separate
+  separate.map(shift => if shift == 0 { 0 } else { shared })
+}
+
+fn Evidence.joined(self, other: Evidence) -> Evidence {
+  Evidence { ..self, gaps: @gaps + other.gaps, clock_count: max(@clock_count, other.clock_count) }
+}
+
+// Makes the calls fit exactly if they can, or else to within the slack.
+fn Evidence.fit(self) -> List<i128>? {
+  fit(@gaps, @clock_count) else fit(@loosened(), @clock_count)
+}
+
+// Returns shifts for calls that couldn't all be made to fit.
+fn guess(all: Evidence, own: Evidence) -> List<i128> {
+  shifts = all.estimate([])
+  if own.gaps.size == all.gaps.size { return shifts }
 
   // The other pieces count toward the guess, unless that's worse for one of the request's clocks.
-  alone = own.fit(slack) else own.estimate([])
-  (with_pieces, without) = (own.misfits(guess, slack), own.misfits(alone, slack))
+  alone = own.fit() else own.estimate([])
+  (with_pieces, without) = (own.misfits(shifts), own.misfits(alone))
   for clock, count in with_pieces {
     if count > without[clock] { return all.estimate(alone) }
   }
 
-  guess
+  shifts
 }
 
-// Makes the calls fit exactly if they can, or else to within the slack.
-fn Evidence.fit(self, slack: i128) -> List<i128>? {
-  fit(@gaps, @clock_count) else fit(@loosened(slack), @clock_count)
+// Returns one shift for all the clocks that `separate` moves, if that makes every call fit.
+fn Evidence.shift_to_share(self, separate: [i128]) -> i128? {
+  if shared_shift(@gaps, separate) is some(shift) { return shift }
+
+  // Sharing may only use the slack if the separate shifts don't fit exactly either.
+  if @gaps.all(gap => gap.shortfall(separate) <= 0) { return none }
+  shared_shift(@loosened(), separate)
 }
 
-// Returns one shift for all the clocks that `shifts` moves, if that makes every call fit. No call
-// may stick out by the slack if they all fit exactly as they are.
-fn Evidence.shared_shift(self, shifts: [i128], slack: i128) -> i128? {
-  if shared_shift(@gaps, shifts) is some(shift) { return shift }
-  if @misfits(shifts, 0).all(count => count == 0) { return none }
-  shared_shift(@loosened(slack), shifts)
-}
-
-fn Evidence.loosened(self, slack: i128) -> List<Gap> {
-  @gaps.map(gap => Gap { ..gap, nanos: gap.nanos - slack })
+fn Evidence.loosened(self) -> List<Gap> {
+  @gaps.map(gap => Gap { ..gap, nanos: gap.nanos - @slack })
 }
 
 // Returns how many of each clock's calls, in or out, would stick out by more than the slack.
-fn Evidence.misfits(self, shifts: [i128], slack: i128) -> List<Int> {
+fn Evidence.misfits(self, shifts: [i128]) -> List<Int> {
   var counts = List.filled(@clock_count, 0)
   for gap in @gaps {
-    if shifts[gap.earlier] + gap.nanos - slack <= shifts[gap.later] { continue }
+    if gap.shortfall(shifts) <= @slack { continue }
     counts[gap.earlier] += 1
     counts[gap.later] += 1
   }

@@ -8,6 +8,9 @@ const max_steps = 10_000_000
 // Clocks are numbered from the top of the tree down, so the root's is 0.
 pub data Gap { earlier: Size, later: Size, nanos: i128 }
 
+// Returns by how much these shifts miss the gap. That isn't positive if the gap holds.
+pub fn Gap.shortfall(self, shifts: [i128]) -> i128 { shifts[@earlier] + @nanos - shifts[@later] }
+
 // The shifts that a clock could have. Async calls and missing parents can leave a side open.
 pub data Range { low: i128? = none, high: i128? = none }
 
