@@ -377,7 +377,7 @@ fn Assembler.decide(edit self, id: TraceId, ending: Ending) -> Trace? {
 }
 
 // Judges a trace by the recent shapes and the learned times, and then adds its own to those.
-fn Assembler.judge(edit self, closed: Closed, tree: Tree) -> Verdict {
+inline fn Assembler.judge(edit self, closed: Closed, tree: Tree) -> Verdict {
   proved require are_in_order(closed.spans)
   proved require Tree.of(closed.spans) returns _ and identical(tree, Tree.of(closed.spans))
 
