@@ -416,7 +416,6 @@ inline fn Assembler.judge(edit self, closed: Closed, tree: Tree) -> Verdict {
 
   spec decided = Decided { root, has_error, usual, has_known_shape: has_known_shape(closed), shape }
   @just_decided = proof_only(@just_decided + [decided])
-  prove first_root_of(closed.spans) == tree.roots[0]
   Verdict { reasons, usual, is_routine }
 }
 

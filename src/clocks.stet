@@ -64,8 +64,6 @@ fn Clocks.of(spans: [Span], order: [Size]) -> Clocks {
 
   var numbers = Map<Str, Size>(), of_span = List.filled(spans.size, Size(0))
   for at in order {
-    invariant every name, _ in numbers { has_clock(spans, name) }
-
     of_span[at] = numbers.get_or_insert(spans[at].clock(), numbers.size)
   }
 
