@@ -8,15 +8,19 @@ import (
 	"testing"
 )
 
-// readmeExample returns README.md's first Go example as a program.
-func readmeExample() string {
-	_, rest, _ := strings.Cut(string(must(os.ReadFile("../../README.md"))), "```go\n")
-	example, _, _ := strings.Cut(rest, "```")
-	return `package main; import ("fmt"; "log"; "time"; "tracer"); func main() {` + "\n" + example + "}\n"
+// readmeExamples returns README.md's Go program, with its other examples at the end of main.
+func readmeExamples() string {
+	var examples []string
+	for _, rest := range strings.Split(string(must(os.ReadFile("../../README.md"))), "```go\n")[1:] {
+		example, _, _ := strings.Cut(rest, "```")
+		examples = append(examples, example)
+	}
+	program := strings.Replace(examples[0], "import (", `import ("encoding/json"`, 1)
+	return strings.TrimSuffix(program, "}\n") + strings.Join(examples[1:], "") + "}\n"
 }
 
 // The original is removed first, so any file that the build needs and the vendored copy lacks shows.
-func TestAVendoredCopyRunsTheExample(t *testing.T) {
+func TestAVendoredCopyRunsTheExamples(t *testing.T) {
 	original, module := t.TempDir(), t.TempDir()
 	run := func(args ...string) string {
 		t.Helper()
@@ -30,11 +34,11 @@ func TestAVendoredCopyRunsTheExample(t *testing.T) {
 	}
 
 	expect(t, os.CopyFS(original, os.DirFS(".")), nil)
-	expect(t, os.WriteFile(filepath.Join(module, "main.go"), []byte(readmeExample()), 0o644), nil)
+	expect(t, os.WriteFile(filepath.Join(module, "main.go"), []byte(readmeExamples()), 0o644), nil)
 	run("mod", "init", "example")
 	run("mod", "edit", "-require", "tracer@v0.0.0", "-replace", "tracer="+original)
 	run("mod", "vendor")
 
 	expect(t, os.RemoveAll(original), nil)
-	expect(t, run("run", "-mod=vendor", "."), "0 0\ntrue\n")
+	expect(t, run("run", "-mod=vendor", "."), "0 0\ntrue\n0 1\n")
 }

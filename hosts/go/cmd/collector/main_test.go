@@ -35,6 +35,12 @@ func TestTheSample(t *testing.T) {
 	if !strings.Contains(got, checkout) || strings.Count(got, "GET /health") != 3 {
 		t.Errorf("got:\n%s", got)
 	}
+
+	readme, err := os.ReadFile("../../../../README.md")
+	shown := "\n\n    " + strings.ReplaceAll(strings.TrimSuffix(got, "\n"), "\n", "\n    ") + "\n\n"
+	if err != nil || !strings.Contains(string(readme), shown) {
+		t.Errorf("README.md doesn't show just this (%v):\n%s", err, got)
+	}
 }
 
 func TestAJudgedTraceIsPrintedWithItsMedianAndLimit(t *testing.T) {
