@@ -13,7 +13,7 @@
 10. Correcting clocks never makes a span longer or shorter.
 11. When every clock is right, a call that began before its caller failed isn't moved for running on afterward.
 12. A stray span with no parent and no calls doesn't change how the rest of my request is corrected. That's provided the first root is another span, and lasts at least 1 ms.
-13. Clocks that have to move keep their calls' order and spacing, if one shift would fit them all, within the limit that README.md gives.
+13. Clocks that have to move keep their calls' order and spacing, if one shift would fit them all.
 
 ## Other rules
 ### Spans and traces
